@@ -1,0 +1,24 @@
+import ./samples { bus, family, sample_round, scooter }
+
+test "the openings are what every lane leaves free" {
+  expect sample_round().openings() == [
+    Span { from: 0, to: 1801 },
+    Span { from: 6100, to: 8081 },
+    Span { from: 14_850, to: 30_000 },
+  ]
+}
+
+test "an opening is exact to the millisecond" {
+  round = sample_round()
+  expect [6099, 6100, 8080, 8081].map(time => round.is_safe(time)) == [false, true, true, false]
+}
+
+test "an empty road is one long opening" {
+  round = Round(1, family, [], Span { from: 0, to: 800 })
+  expect round.openings() == [Span { from: 0, to: 30_000 }]
+}
+
+test "a vehicle is left out if it would spoil the promised opening, or is off the road" {
+  expect Round(1, family, [bus, scooter], Span { from: 5000, to: 7000 }).traffic == [scooter]
+  expect Round(0, family, [bus, scooter], Span { from: 7000, to: 8000 }).traffic == [bus]
+}

@@ -1,0 +1,17 @@
+// A small round whose figures have been worked out by hand, for other tests to share.
+import ./brood { Brood }
+import ./round { Round }
+import ./span { Span }
+import ./vehicle { Vehicle }
+
+// It's in lane 0 from 300 to 3,050 ms after it sets off, and in lane 1 from 1,050 to 3,800.
+pub const family = Brood { delays: [0, 0, 0, 100, 100, 100, 500] }
+
+// These are over the path from 4,850 to 6,400, from 11,880 to 12,380, and from 14,850 to 15,900.
+pub const bus = Vehicle { kind: :bus, paint: :red, lane: 0, speed: 8, arrival: 5000 }
+pub const scooter = Vehicle { kind: :scooter, paint: :blue, lane: 1, speed: 10, arrival: 12_000 }
+pub const van = Vehicle { kind: :van, paint: :white, lane: 1, speed: 8, arrival: 15_000 }
+
+pub fn sample_round() -> Round {
+  Round(1, family, [bus, scooter, van], Span { from: 7000, to: 8000 })
+}
