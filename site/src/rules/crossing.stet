@@ -1,0 +1,137 @@
+// What follows from the player's call: when the brood sets off, and who has to brake for it.
+//
+// A driver who can stop short of the ducks does so. One who can't is let past by the mother, who
+// holds the brood back, and stops beyond their path. Nobody drives on until the round is over.
+import ./brood { Duck, RollCall }
+import ./road { lane_width, path_reach }
+import ./round { Round, blocked_by }
+import ./vehicle { Vehicle }
+
+pub const braking_distance = 4000
+const stop_line = 2000
+const queue_gap = 1200
+
+pub type Crossing { pub readonly round: Round, pub readonly call: Int, pub readonly departure: Int }
+  claim @departure >= @call
+  claim every vehicle in @round.traffic {
+    can_stop(vehicle, @call) or blocked_by(vehicle, @round.brood).to <= @departure
+  }
+  claim if @round.is_safe(@call) { @departure == @call }
+
+fn can_stop(vehicle: Vehicle, time: Int) -> Bool {
+  vehicle.distance_at(time) >= stop_line + braking_distance
+}
+
+pub fn Crossing.new(round: Round, call: Int) -> Crossing {
+  var departure = call
+  for vehicle in round.traffic {
+    if not can_stop(vehicle, call) {
+      departure = max(departure, blocked_by(vehicle, round.brood).to)
+    }
+  }
+
+  Crossing { round, call, departure }
+}
+
+pub fn Crossing.is_clean(self) -> Bool { @round.is_safe(@call) }
+
+pub fn Crossing.across(self, duck: Duck, time: Int) -> Int {
+  @round.brood.across(duck, time - @departure)
+}
+
+pub fn Crossing.roll_call(self, time: Int) -> RollCall {
+  @round.brood.roll_call(@round.far_lane, time - @departure)
+}
+
+// When the last duckling steps off the road.
+pub fn Crossing.finish(self) -> Int { @round.brood.time_in(@round.far_lane, @departure).to }
+
+pub fn Crossing.alarms(self, vehicle: Vehicle) -> Bool {
+  blocked = blocked_by(vehicle, @round.brood)
+  blocked.has(@call) or blocked.has(@departure)
+}
+
+// Whether a vehicle stops short of the path, for the ducks or behind someone who did.
+fn Crossing.queues(self, vehicle: Vehicle) -> Bool {
+  can_stop(vehicle, @call)
+    and @round.traffic.any(
+      other => other.lane == vehicle.lane and other.arrival <= vehicle.arrival and @alarms(other)
+    )
+}
+
+fn Crossing.queue_ahead_of(self, vehicle: Vehicle) -> Int {
+  claim result >= 0
+
+  ahead = @round.traffic.filter(
+    other => other.lane == vehicle.lane and other.arrival < vehicle.arrival and @queues(other)
+  )
+  ahead.sum(other => other.kind.length + queue_gap)
+}
+
+// Where a vehicle's nose comes to rest, or none if it never brakes.
+pub fn Crossing.stop_of(self, vehicle: Vehicle) -> Int? {
+  if @queues(vehicle) {
+    return min(stop_line + @queue_ahead_of(vehicle), vehicle.distance_at(@call) - braking_distance)
+  }
+
+  if not @alarms(vehicle) { return none }
+  -path_reach - vehicle.kind.length - braking_distance
+}
+
+pub fn Crossing.brakes_at(self, vehicle: Vehicle) -> Int? {
+  @stop_of(vehicle).map(stop => vehicle.time_at(stop + braking_distance))
+}
+
+// The distance to a vehicle's nose, braking and all.
+pub fn Crossing.distance(self, vehicle: Vehicle, time: Int) -> Int {
+  unbraked = vehicle.distance_at(time)
+  stop = @stop_of(vehicle) else return unbraked
+  braked(unbraked, stop)
+}
+
+// Slowing evenly to a halt takes as long as it would to go twice as far at full speed.
+fn braked(unbraked: Int, stop: Int) -> Int {
+  claim result >= stop
+  claim if unbraked >= stop + braking_distance {
+    result == unbraked
+  } else {
+    result <= stop + braking_distance
+  }
+
+  if unbraked >= stop + braking_distance { return unbraked }
+  left = max(0, unbraked - stop + braking_distance)
+  stop + left * left / (4 * braking_distance)
+}
+
+// Whenever the player calls, no part of a vehicle is over the path while a duck is in its lane.
+pub proof fn nobody_is_hurt(crossing: Crossing, vehicle: Vehicle, duck: Duck, time: Int) {
+  require crossing.round.traffic.has(vehicle)
+
+  spec nose = crossing.distance(vehicle, time)
+  spec into_lane = crossing.across(duck, time) - vehicle.lane * lane_width
+  claim if 0 <= into_lane < lane_width {
+    nose > path_reach or nose + vehicle.kind.length <= -path_reach
+  }
+}
+
+// Up to the call, and for ever after a good one, every vehicle keeps its speed.
+pub proof fn speeds_are_steady(crossing: Crossing, vehicle: Vehicle, time: Int) {
+  require crossing.round.traffic.has(vehicle)
+
+  spec is_steady = crossing.distance(vehicle, time) == vehicle.speed * (vehicle.arrival - time)
+  claim if time <= crossing.call or crossing.is_clean() { is_steady }
+
+  // After a bad one, it still does, unless it or a vehicle ahead of it would have met the brood.
+  claim is_steady or any other in crossing.round.traffic {
+    other.lane == vehicle.lane and other.arrival <= vehicle.arrival and crossing.alarms(other)
+  }
+}
+
+// Every vehicle that makes a call a bad one brakes, and after a good call none does.
+pub proof fn bad_calls_end_in_brakes(crossing: Crossing, vehicle: Vehicle) {
+  require crossing.round.traffic.has(vehicle)
+
+  spec brakes = crossing.stop_of(vehicle) is not none
+  claim if blocked_by(vehicle, crossing.round.brood).has(crossing.call) { brakes }
+  claim if crossing.is_clean() { not brakes }
+}
