@@ -10,9 +10,9 @@ pub type Duck = Int where 0 <= it <= duckling_count
 pub const mother: Duck = 0
 pub const ducklings: List<Duck> = [1, 2, 3, 4, 5, 6]
 
-const pace = 4
-const curb_gap = 1200
-const spacing = 1000
+const pace = 5
+const curb_gap = 1500
+const spacing = 800
 
 // How long a duck goes on daydreaming after the mother has set off.
 pub type Delay = Int where 0 <= it <= 1500

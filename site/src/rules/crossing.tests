@@ -3,7 +3,7 @@ import ./span
 
 test "after a good call, nobody waits or brakes" {
   crossing = Crossing(sample_round(), 7000)
-  expect crossing.departure == 7000 and crossing.finish() == 10_800
+  expect crossing.departure == 7000 and crossing.finish() == 9960
   expect [bus, scooter, van].all(vehicle => crossing.stop_of(vehicle) is none)
 }
 
@@ -24,7 +24,7 @@ test "the mother holds back for a bus that's too near to stop, which halts beyon
 }
 
 test "a driver also stops for a brood that was held back into its way" {
-  mini = Vehicle { kind: :mini, paint: :pink, lane: 1, speed: 10, arrival: 9500 }
+  mini = Vehicle { kind: :mini, paint: :pink, lane: 1, speed: 10, arrival: 9000 }
   round = Round(1, samples.family, [bus, mini], span.Span { from: 20_000, to: 21_000 })
   expect not blocked_by(mini, round.brood).has(4900)
   expect Crossing(round, 4900).stop_of(mini) == 2000

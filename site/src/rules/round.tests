@@ -2,15 +2,16 @@ import ./samples { bus, family, sample_round, scooter }
 
 test "the openings are what every lane leaves free" {
   expect sample_round().openings() == [
-    Span { from: 0, to: 1801 },
-    Span { from: 6100, to: 8081 },
-    Span { from: 14_850, to: 30_000 },
+    Span { from: 0, to: 2491 },
+    Span { from: 6100, to: 8921 },
+    Span { from: 11_480, to: 11_891 },
+    Span { from: 15_000, to: 30_000 },
   ]
 }
 
 test "an opening is exact to the millisecond" {
   round = sample_round()
-  expect [6099, 6100, 8080, 8081].map(time => round.is_safe(time)) == [false, true, true, false]
+  expect [6099, 6100, 8920, 8921].map(time => round.is_safe(time)) == [false, true, true, false]
 }
 
 test "an empty road is one long opening" {

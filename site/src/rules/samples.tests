@@ -4,7 +4,7 @@ import ./round { Round }
 import ./span { Span }
 import ./vehicle { Vehicle }
 
-// It's in lane 0 from 300 to 3,050 ms after it sets off, and in lane 1 from 1,050 to 3,800.
+// It's in lane 0 from 300 to 2,360 ms after it sets off, and in lane 1 from 900 to 2,960.
 pub const family = Brood { delays: [0, 0, 0, 100, 100, 100, 500] }
 
 // These are over the path from 4,850 to 6,400, from 11,880 to 12,380, and from 14,850 to 15,900.

@@ -2,7 +2,7 @@
 import ./road { Lane, path_reach }
 import ./span { Span }
 
-pub type Speed = Int where 6 <= it <= 14
+pub type Speed = Int where 6 <= it <= 12
 
 pub table Build | label: Str {
   small         | "Small and fast"
@@ -11,12 +11,12 @@ pub table Build | label: Str {
 
 pub table Kind | label: Str | build: Build | length: Int | width: Int | slowest: Speed
     | fastest: Speed {
-  scooter    | "scooter"    | :small | 2600   | 800  | 10 | 13
-  mini       | "mini"       | :small | 3600   | 1600 | 10 | 12
-  sports_car | "sports car" | :small | 4400   | 1700 | 12 | 14
-  van        | "van"        | :large | 6000   | 2000 | 8  | 9
-  truck      | "truck"      | :large | 8500   | 2200 | 6  | 8
-  bus        | "bus"        | :large | 10_000 | 2200 | 7  | 9
+  scooter    | "scooter"    | :small | 2600   | 800  | 9  | 11
+  mini       | "mini"       | :small | 3600   | 1600 | 9  | 11
+  sports_car | "sports car" | :small | 4400   | 1700 | 11 | 12
+  van        | "van"        | :large | 6000   | 2000 | 7  | 8
+  truck      | "truck"      | :large | 8500   | 2200 | 6  | 7
+  bus        | "bus"        | :large | 10_000 | 2200 | 6  | 8
 }
 
 pub type Paint = red | orange | yellow | blue | purple | pink | white
