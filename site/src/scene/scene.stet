@@ -5,6 +5,7 @@ import ./brush { Brush }
 import ./camera { scene_height, scene_width }
 import ./hedge { paint_hedge }
 import ./landscape { paint_landscape }
+import ./roadway { paint_traffic, parade }
 import ./sky { sky_of }
 
 // The parts that never move have thousands of shapes, so they're painted once and kept.
@@ -46,5 +47,6 @@ pub fn paint_scene(canvas: HTMLCanvasElement, scenery: Scenery) {
   if canvas.width != scenery.pixels { set_width(canvas, scenery.pixels) }
   brush = brush_for(canvas, scenery.level)
   brush.pen.draw_image(scenery.landscape, 0, 0, scene_width, scene_height)
+  paint_traffic(brush, parade(0), sky_of(scenery.level).lamps)
   brush.pen.draw_image(scenery.hedge, 0, 0, scene_width, scene_height)
 }
