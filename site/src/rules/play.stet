@@ -1,0 +1,62 @@
+// One go at a road, from the first look at it until everyone is in the pond.
+import ./brood { RollCall }
+import ./crossing { Crossing }
+import ./level { Level }
+import ./round { Round, time_limit }
+import ./traffic { gathering_time }
+import ./vehicle { Vehicle }
+
+// The round goes on for this long after the road is clear, while the ducklings reach the water.
+const settling_time = 2200
+
+pub type Phase = ready | watching | crossing | over
+
+pub type Play {
+  pub readonly level: Level,
+  pub readonly round: Round,
+  pub readonly phase: Phase = :ready,
+  pub readonly now: Int = -gathering_time,
+  pub readonly crossing: Crossing? = none,
+}
+
+pub fn Play.new(level: Level, round: Round) -> Play { Play { level, round } }
+
+pub fn Play.start(edit self) {
+  if @phase == :ready { @phase = :watching }
+}
+
+pub fn Play.can_call(self) -> Bool { @phase == :watching and @now >= 0 }
+
+pub fn Play.call(edit self) {
+  // A second press can't change a call.
+  claim if old @phase != :watching { identical(self, old self) }
+
+  if not @can_call() { return }
+  @crossing = Crossing(@round, @now)
+  @phase = :crossing
+}
+
+pub fn Play.end(self) -> Int {
+  crossing = @crossing else return time_limit
+  crossing.finish() + settling_time
+}
+
+pub fn Play.is_running(self) -> Bool { @phase is :watching | :crossing }
+
+pub fn Play.advance(edit self, elapsed: Size) {
+  if not @is_running() { return }
+  @now = min(@now + elapsed, @end())
+  if @now == @end() { @phase = :over }
+}
+
+pub fn Play.distance(self, vehicle: Vehicle) -> Int {
+  crossing = @crossing else return vehicle.distance_at(@now)
+  crossing.distance(vehicle, @now)
+}
+
+pub fn Play.roll_call(self) -> RollCall {
+  crossing = @crossing else return @round.brood.roll_call(@round.far_lane, 0)
+  crossing.roll_call(@now)
+}
+
+pub fn Play.seconds_left(self) -> Int { (time_limit - @now.clamp(0, time_limit)).ceil_div(1000) }
