@@ -1,13 +1,11 @@
-import browser
-import ./scene/scene { Scenery, paint_scene }
+import ./game
+import ./views/stage { Picture }
 
 view Page() {
   <main>
     <h1>"Ducklings and the Hedge"</h1>
-    <canvas
-      role="img"
-      aria-label="A road that passes behind a hedge"
-      on.mount={paint_scene(element, Scenery(:dawn, 1320))}
-    ></canvas>
+    <Picture/>
+    <button on.click={game.start_on(:dawn)}>"Start"</button>
+    <button disabled={not game.play.can_call()} on.click={game.call()}>"Go!"</button>
   </main>
 }

@@ -1,12 +1,9 @@
-import test_tabs { css, open_tab }
+import test_tabs { css, open_tab, wait }
 
-test "the road passes behind a hedge" with test_tabs {
+test "a red bus comes along a road that passes behind a hedge" with test_tabs {
   tab = open_tab("/")
-  (road, hedge) = (tab.color_at(css("canvas"), 60, 315), tab.color_at(css("canvas"), 500, 430))
-  expect road.g < road.r + 10 and hedge.g > hedge.r + 30
-}
-
-test "a red bus is coming" with test_tabs {
-  bus = open_tab("/").color_at(css("canvas"), 50, 242)
-  expect bus.r > bus.g + 80
+  wait(50ms)
+  (road, hedge) = (tab.color_at(css("canvas"), 60, 305), tab.color_at(css("canvas"), 485, 417))
+  bus = tab.color_at(css("canvas"), 30, 232)
+  expect road.g < road.r + 10 and hedge.g > hedge.r + 30 and bus.r > bus.g + 80
 }

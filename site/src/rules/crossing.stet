@@ -82,6 +82,10 @@ pub fn Crossing.brakes_at(self, vehicle: Vehicle) -> Int? {
   @stop_of(vehicle).map(stop => vehicle.time_at(stop + braking_distance))
 }
 
+pub fn Crossing.first_screech(self) -> Int? {
+  @round.traffic.filter_map(vehicle => @brakes_at(vehicle)).min()
+}
+
 // The distance to a vehicle's nose, braking and all.
 pub fn Crossing.distance(self, vehicle: Vehicle, time: Int) -> Int {
   unbraked = vehicle.distance_at(time)

@@ -1,11 +1,16 @@
 // Puts the picture together, from the back to the front.
 import browser
 import ../rules/level { Level }
-import ./brush { Brush }
+import ../rules/play { Play }
+import ../rules/road { lane_width }
+import ./brush { Brush, mix, white }
 import ./camera { scene_height, scene_width }
+import ./ducks { paint_duck }
+import ./family { across_of, everyone, pose_of }
+import ./remarks { paint_remarks }
 import ./hedge { paint_hedge }
 import ./landscape { paint_landscape }
-import ./roadway { paint_traffic, parade }
+import ./roadway { paint_sighting, sightings }
 import ./sky { sky_of }
 
 // The parts that never move have thousands of shapes, so they're painted once and kept.
@@ -43,10 +48,44 @@ fn brush_for(canvas: HTMLCanvasElement, level: Level) -> Brush {
   Brush { pen, light: sky_of(level).light }
 }
 
-pub fn paint_scene(canvas: HTMLCanvasElement, scenery: Scenery) {
+// `clock` keeps the ducks fidgeting while the round's own time stands still.
+pub fn paint_scene(canvas: HTMLCanvasElement, scenery: Scenery, play: Play, clock: Int) {
   if canvas.width != scenery.pixels { set_width(canvas, scenery.pixels) }
-  brush = brush_for(canvas, scenery.level)
-  brush.pen.draw_image(scenery.landscape, 0, 0, scene_width, scene_height)
-  paint_traffic(brush, parade(0), sky_of(scenery.level).lamps)
-  brush.pen.draw_image(scenery.hedge, 0, 0, scene_width, scene_height)
+  brush = brush_for(canvas, play.level)
+  traffic = sightings(play, clock)
+  paint_layer(brush, scenery.landscape, 1)
+  paint_ducks(brush, play, clock, lane => lane > play.round.far_lane)
+  for lane in reverse 0..=play.round.far_lane {
+    for seen in traffic {
+      if seen.vehicle.lane == lane { paint_sighting(brush, seen, sky_of(play.level).lamps) }
+    }
+
+    paint_ducks(brush, play, clock, other => other == lane)
+  }
+
+  paint_layer(brush, scenery.hedge, hedge_opacity(play))
+  paint_ducks(brush, play, clock, lane => lane < 0)
+  paint_remarks(brush.glowing(), play, traffic)
+}
+
+// Once the call can't be taken back, the hedge thins to show what was behind it.
+fn hedge_opacity(play: Play) -> F64 {
+  if play.phase is :crossing | :over { 0.22 } else { 1.0 }
+}
+
+fn paint_layer(brush: Brush, layer: HTMLCanvasElement, opacity: F64) {
+  brush.pen.global_alpha = opacity
+  brush.pen.draw_image(layer, 0, 0, scene_width, scene_height)
+  brush.pen.global_alpha = 1
+}
+
+// The grass on either side counts as more lanes here.
+fn paint_ducks(brush: Brush, play: Play, clock: Int, is_wanted: fn(Int) -> Bool) {
+  // They catch more light than the rest, so that they can be counted at night.
+  bright = Brush { ..brush, light: mix(brush.light, white, 0.6) }
+  for duck in everyone {
+    if is_wanted(across_of(play, duck).floor_div(lane_width)) {
+      paint_duck(bright, duck, pose_of(play, duck), clock)
+    }
+  }
 }
