@@ -1,5 +1,54 @@
 @import "stet/look";
 
-/* The build works out the page's colors from this one. `stet doc PAGE-PARTS.look` has the other settings, and the classes. */
-@palette { color: #2a5bd7 }
-canvas { display: block; width: 100%; aspect-ratio: 2; }
+@palette { color: #2f6b3a; gray: warm }
+
+:root {
+  --font-size: 15px;
+  --font-heading: "Iowan Old Style", "Palatino Linotype", Palatino, Georgia, serif;
+  --radius: 10px;
+  --paper: #fffdf6;
+  --lift: 0 1px 2px #4a3b1420, 0 6px 20px #4a3b1418;
+  --duckling: #f5c211;
+  --safe: #2c8547;
+  --alarm: #cf3626;
+}
+
+html, body { background: #f5efdc; }
+h1, h2, p { margin: 0; }
+h1 { font-size: clamp(1.35rem, 3vw, 2rem); color: #24502c; }
+h1 em { font-weight: 400; font-size: 0.75em; }
+h2 { font-size: 1.4rem; }
+h2 small { font: 0.85rem var(--font-sans); color: var(--muted-foreground); }
+
+/* The page narrows in a low window, so that the whole picture shows without scrolling. */
+main {
+  display: grid;
+  grid-template-columns: minmax(0, 1fr);
+  gap: 0.75rem;
+  max-width: clamp(900px, 200dvh - 240px, 1500px);
+  margin: 0 auto;
+  padding: 0.75rem 1rem;
+  background: none;
+}
+
+main > header { display: flex; flex-wrap: wrap; align-items: center; justify-content: space-between; gap: 0.5rem; }
+
+.stage { position: relative; display: grid; grid-template-columns: minmax(0, 1fr); gap: 0.75rem; }
+.frame, .note { border-radius: 16px; background: var(--paper); box-shadow: var(--lift); }
+.frame { overflow: hidden; align-self: start; }
+.frame canvas { display: block; width: 100%; aspect-ratio: 2; touch-action: manipulation; }
+
+.note { display: flex; flex-direction: column; gap: 0.5rem; padding: 0.9rem 1.15rem; }
+.note footer { display: flex; flex-wrap: wrap; align-items: center; justify-content: start; gap: 0.6rem; margin: auto 0 0; }
+.stage footer button { min-width: 7rem; min-height: 2.6rem; font-size: 1rem; }
+[role="timer"] { margin-left: auto; font-variant-numeric: tabular-nums; }
+
+@media (width >= 1000px) {
+  .prompt { position: absolute; left: 1rem; bottom: 3.2rem; width: 35%; max-width: 28rem; }
+}
+
+@media (width >= 700px) {
+  .stage.over { grid-template-columns: minmax(0, 1.15fr) minmax(0, 1fr); }
+  .report { padding: 1.4rem 1.6rem; gap: 0.8rem; }
+  .report h2 { font-size: 1.9rem; }
+}

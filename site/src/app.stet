@@ -1,11 +1,51 @@
+// Ducklings and the Hedge: a game of judging when hidden traffic will arrive.
+import widgets/shortcuts { Command }
 import ./game
+import ./views/prompt { Lookout, Welcome }
+import ./views/report { Report }
+import ./views/roads { Roads }
+import ./views/roll_call { RollCall }
 import ./views/stage { Picture }
 
+type Shortcut = go
+
+// At other times, Space presses the main button, which has the focus.
+live commands: List<Command<Shortcut>> = match game.play.phase {
+  :watching => [Command { id: Shortcut.go, label: "Go", keys: "space" }]
+  else => []
+}
+
+fn run(shortcut: Shortcut) {
+  match shortcut {
+    :go => game.call()
+  }
+}
+
 view Page() {
-  <main>
-    <h1>"Ducklings and the Hedge"</h1>
-    <Picture/>
-    <button on.click={game.start_on(:dawn)}>"Start"</button>
-    <button disabled={not game.play.can_call()} on.click={game.call()}>"Go!"</button>
+  var listener = shortcuts.Listener()
+  live phase = game.play.phase
+
+  <main
+    class="light"
+    on.keydown={
+      if @listener.press(event, @commands) is some(shortcut) and not event.repeat { run(shortcut) }
+    }
+  >
+    <header>
+      <h1>"Ducklings " <em>"and the"</em> " Hedge"</h1>
+      <Roads/>
+    </header>
+    <div class="stage" class.over={@phase == :over}>
+      <div class="frame">
+        <Picture/>
+        <RollCall play={game.play}/>
+      </div>
+      match @phase {
+        :ready => <Welcome key={game.play.level}/>
+        :watching => <Lookout/>
+        :crossing => {}
+        :over => <Report/>
+      }
+    </div>
   </main>
 }

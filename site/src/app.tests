@@ -1,9 +1,62 @@
-import test_tabs { css, open_tab, wait }
+import test_tabs { css, wait }
+import ./playing { cross_at, finish, open_game, text_of, watch }
 
-test "a red bus comes along a road that passes behind a hedge" with test_tabs {
-  tab = open_tab("/")
-  wait(50ms)
-  (road, hedge) = (tab.color_at(css("canvas"), 60, 305), tab.color_at(css("canvas"), 485, 417))
-  bus = tab.color_at(css("canvas"), 30, 232)
-  expect road.g < road.r + 10 and hedge.g > hedge.r + 30 and bus.r > bus.g + 80
+with test_tabs
+
+test "a good call gets everyone over, and leads to the next road" {
+  tab = open_game()
+  expect text_of(tab, ".prompt strong") == "2.7 s"
+  cross_at(tab, 3s)
+  expect text_of(tab, ".report p") == "You set off 0.6 s into an opening of 2.2 s."
+  expect text_of(tab, ".roll-call p") == "0 waiting · 0 on the road · 6 across"
+  tab.click("Next road")
+  expect text_of(tab, ".prompt h2") == "Mill Road 2 lanes"
+  expect text_of(tab, ".roll-call p") == "6 waiting · 0 on the road · 0 across"
+}
+
+test "a bad call names who braked, and everyone still gets over" {
+  tab = open_game()
+  (time, words) = each(
+    (5s, "The pink van had to brake. You were 0.4 s too late"),
+    (9s, "The purple sports car had to brake. You were 0.7 s too early"),
+  )
+  cross_at(tab, time)
+  expect text_of(tab, ".report p").starts_with(words)
+  expect text_of(tab, ".roll-call p") == "0 waiting · 0 on the road · 6 across"
+  expect not tab.is_visible("Next road") and tab.is_focused("Try again")
+}
+
+test "a press while the brood lines up does nothing, and time can run out" {
+  tab = open_game()
+  watch(tab, -1s)
+  expect tab.is_disabled("Go!")
+  tab.press("space")
+  tab.click(css("canvas"))
+  wait(11s)
+  expect text_of(tab, "[role=timer]") == "20 s left"
+  wait(20s)
+  expect tab.is_visible("Still on the grass")
+  expect text_of(tab, ".roll-call p") == "6 waiting · 0 on the road · 0 across"
+}
+
+test "the picture and the button both make the call, and a second press doesn't change it" {
+  tab = open_game()
+  watch(tab, 3s)
+  tab.click(each(css("canvas"), "Go!"))
+  wait(2s)
+  expect text_of(tab, ".roll-call p") == "0 waiting · 4 on the road · 2 across"
+  expect text_of(tab, "[data-place=across]") == "Pip | Dot"
+  tab.click(css("canvas"))
+  finish(tab)
+  expect text_of(tab, ".report p") == "You set off 0.6 s into an opening of 2.2 s."
+}
+
+test "the round waits while its tab is hidden" {
+  tab = open_game()
+  watch(tab, 1s)
+  tab.hide()
+  wait(1m)
+  tab.show()
+  wait(500ms)
+  expect text_of(tab, "[role=timer]") == "29 s left"
 }

@@ -14,8 +14,10 @@ fn new_play(level: Level) -> Play {
 
 pub fn start() { @play.start() }
 
-pub fn start_on(level: Level) {
-  @play = new_play(level)
+pub fn choose(level: Level) { @play = new_play(level) }
+
+pub fn try_again() {
+  choose(@play.level)
   start()
 }
 

@@ -2,7 +2,7 @@
 //
 // A driver who can stop short of the ducks does so. One who can't is let past by the mother, who
 // holds the brood back, and stops beyond their path. Nobody drives on until the round is over.
-import ./brood { Duck, RollCall }
+import ./brood { Duck }
 import ./road { lane_width, path_reach }
 import ./round { Round, blocked_by }
 import ./vehicle { Vehicle }
@@ -37,10 +37,6 @@ pub fn Crossing.is_clean(self) -> Bool { @round.is_safe(@call) }
 
 pub fn Crossing.across(self, duck: Duck, time: Int) -> Int {
   @round.brood.across(duck, time - @departure)
-}
-
-pub fn Crossing.roll_call(self, time: Int) -> RollCall {
-  @round.brood.roll_call(@round.far_lane, time - @departure)
 }
 
 // When the last duckling steps off the road.

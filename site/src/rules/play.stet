@@ -1,5 +1,5 @@
 // One go at a road, from the first look at it until everyone is in the pond.
-import ./brood { RollCall }
+import ./brood { Duck, Place, RollCall }
 import ./crossing { Crossing }
 import ./level { Level }
 import ./round { Round, time_limit }
@@ -54,9 +54,19 @@ pub fn Play.distance(self, vehicle: Vehicle) -> Int {
   crossing.distance(vehicle, @now)
 }
 
+fn Play.time_under_way(self) -> Int {
+  crossing = @crossing else return 0
+  @now - crossing.departure
+}
+
+pub fn Play.across(self, duck: Duck) -> Int { @round.brood.across(duck, @time_under_way()) }
+
+pub fn Play.place_of(self, duck: Duck) -> Place {
+  @round.brood.place(duck, @round.far_lane, @time_under_way())
+}
+
 pub fn Play.roll_call(self) -> RollCall {
-  crossing = @crossing else return @round.brood.roll_call(@round.far_lane, 0)
-  crossing.roll_call(@now)
+  @round.brood.roll_call(@round.far_lane, @time_under_way())
 }
 
 pub fn Play.seconds_left(self) -> Int { (time_limit - @now.clamp(0, time_limit)).ceil_div(1000) }

@@ -19,17 +19,12 @@ const moorings: List<Point> = [
   (42, -12), (-4, -16), (-42, -8), (68, 12), (28, 16), (-8, 18), (-42, 24),
 ]
 
-pub fn across_of(play: Play, duck: Duck) -> Int {
-  crossing = play.crossing else return play.round.brood.across(duck, 0)
-  crossing.across(duck, play.now)
-}
-
 pub fn pose_of(play: Play, duck: Duck) -> Pose {
   if play.crossing is some(crossing) and play.now > crossing.call {
     return crossing_pose(crossing, duck, play.now)
   }
 
-  (x, y) = on_path(duck, across_of(play, duck))
+  (x, y) = on_path(duck, play.across(duck))
   to_go = F64(max(0, -play.now)) / F64(gathering_time)
   is_walking = to_go > 0.0 and play.phase != :ready
   Pose {

@@ -6,7 +6,7 @@ import ../rules/road { lane_width }
 import ./brush { Brush, mix, white }
 import ./camera { scene_height, scene_width }
 import ./ducks { paint_duck }
-import ./family { across_of, everyone, pose_of }
+import ./family { everyone, pose_of }
 import ./remarks { paint_remarks }
 import ./hedge { paint_hedge }
 import ./landscape { paint_landscape }
@@ -84,7 +84,7 @@ fn paint_ducks(brush: Brush, play: Play, clock: Int, is_wanted: fn(Int) -> Bool)
   // They catch more light than the rest, so that they can be counted at night.
   bright = Brush { ..brush, light: mix(brush.light, white, 0.6) }
   for duck in everyone {
-    if is_wanted(across_of(play, duck).floor_div(lane_width)) {
+    if is_wanted(play.across(duck).floor_div(lane_width)) {
       paint_duck(bright, duck, pose_of(play, duck), clock)
     }
   }

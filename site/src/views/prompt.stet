@@ -1,0 +1,49 @@
+// The card that says what to do next.
+import ../game
+import ./units { seconds }
+
+pub view Welcome() {
+  live level = game.play.level
+
+  <section class="note prompt">
+    <h2>{@level.title} <small>" {@level.far_lane + 1} lanes"</small></h2>
+    <p>
+      "Watch the traffic until the hedge hides it, and pick a gap for the whole brood. They need "
+      <strong>{seconds(game.play.round.brood.time_in(@level.far_lane).to)}</strong>
+      " to get over."
+    </p>
+    <footer><button class="primary" autofocus on.click={game.start()}>"Start"</button></footer>
+  </section>
+}
+
+pub view Lookout() {
+  live can_call = game.play.can_call()
+
+  <section class="note prompt">
+    <h2>
+      if @can_call { "Pick your moment" } else { "Watch the road…" }
+    </h2>
+    <p>
+      if @can_call {
+        "Press Space, or tap the picture. Hidden vehicles keep their speed."
+      } else {
+        "The brood is lining up. Keep track of what goes behind the hedge."
+      }
+    </p>
+    <footer>
+      // A click comes only when the button is let go, which could be too late.
+      <button
+        class="primary"
+        disabled={not @can_call}
+        autofocus={@can_call}
+        on.pointerdown={if event.button == 0 { game.call() }}
+        on.click={game.call()}
+      >
+        "Go!"
+      </button>
+      if @can_call {
+        <span role="timer">"{game.play.seconds_left()} s left"</span>
+      }
+    </footer>
+  </section>
+}

@@ -1,0 +1,48 @@
+// What came of the call.
+import ../game
+import ../rules/outcome { Outcome, outcome_of }
+import ../rules/vehicle { Vehicle }
+import ./units { seconds }
+
+pub view Report() {
+  live outcome = outcome_of(game.play.crossing)
+  live level = game.play.level
+  live next = if @outcome is :clean(_, _) { @level.next() } else { none }
+
+  <section class="note report">
+    <h2>{headline(@outcome, is_last: @level.next() is none)}</h2>
+    <p role="status">{explain(@outcome)}</p>
+    <footer>
+      if @next is some(next) {
+        <button class="primary" autofocus on.click={game.choose(next)}>"Next road"</button>
+      }
+      <button class.primary={@next is none} autofocus={@next is none} on.click={game.try_again()}>
+        "Try again"
+      </button>
+    </footer>
+  </section>
+}
+
+fn headline(outcome: Outcome, is_last: Bool = false) -> Text {
+  match outcome {
+    :no_call => "Still on the grass"
+    :clean(_, _) => if is_last { "Home at last, all six!" } else { "Not a feather ruffled" }
+    :early(_, _) | :late(_, _) => "Screech! Quack!"
+  }
+}
+
+fn explain(outcome: Outcome) -> Text {
+  match outcome {
+    :no_call => "Time ran out. The diagram shows the openings that went by."
+    :clean(call, opening) =>
+      "You set off {seconds(call - opening.from)} into an opening of {seconds(opening.length())}."
+    :early(culprit, miss) => explain_miss(culprit, miss, "early")
+    :late(culprit, miss) => explain_miss(culprit, miss, "late")
+  }
+}
+
+fn explain_miss(culprit: Vehicle, miss: Int, side: Str) -> Text {
+  amount = if miss < 100 { "a whisker" } else { seconds(miss) }
+  "The {culprit.name()} had to brake. You were {amount} too {side} for the nearest opening. "
+    + "Nobody is hurt, but everybody is cross."
+}

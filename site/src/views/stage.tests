@@ -1,0 +1,37 @@
+import test_tabs { BrowserTab, TestColor, css, wait }
+import ../playing { open_game, watch }
+import ../scene/camera { Point, project, scene_width }
+
+with test_tabs
+
+fn color_at(tab: BrowserTab, point: Point) -> TestColor {
+  scale = tab.bounding_box(css("canvas")).width / scene_width
+  tab.color_at(css("canvas"), point.0 * scale, point.1 * scale)
+}
+
+// Looks for the roof of the pink van, if its nose were this many meters up the road.
+fn shows_van(tab: BrowserTab, distance: F64) -> Bool {
+  color = color_at(tab, project(distance + 3.8, 1.5, up: 2.3))
+  color.r > 180 and color.r > color.g + 25
+}
+
+test "the van is seen, then hidden, and comes out when it's due" {
+  tab = open_game()
+  watch(tab, 0s)
+  expect shows_van(tab, 54.5) and not shows_van(tab, 42.0)
+  wait(4s)
+  expect not shows_van(tab, 22.5)
+  wait(3s)
+  expect shows_van(tab, -1.5)
+}
+
+test "after a late call, the van stands at the line while a duckling passes" {
+  tab = open_game()
+  watch(tab, 6s)
+  tab.press("space")
+  wait(1750ms)
+  (x, y) = project(0.45, 1.45)
+  puddle = color_at(tab, (x + 4.0, y - 10.0))
+  expect puddle.r > 220 and puddle.g > 190 and puddle.b < 180
+  expect shows_van(tab, 2.0)
+}
