@@ -37,8 +37,10 @@ main > header { display: flex; flex-wrap: wrap; align-items: center; justify-con
 .frame, .note { border-radius: 16px; background: var(--paper); box-shadow: var(--lift); }
 .frame { overflow: hidden; align-self: start; }
 .frame canvas { display: block; width: 100%; aspect-ratio: 2; touch-action: manipulation; }
+.frame canvas.guessing { cursor: ew-resize; touch-action: none; }
 
 .note { display: flex; flex-direction: column; gap: 0.5rem; padding: 0.9rem 1.15rem; }
+.note ul { margin: 0; padding: 0; list-style: none; }
 .note footer { display: flex; flex-wrap: wrap; align-items: center; justify-content: start; gap: 0.6rem; margin: auto 0 0; }
 .stage footer button { min-width: 7rem; min-height: 2.6rem; font-size: 1rem; }
 [role="timer"] { margin-left: auto; font-variant-numeric: tabular-nums; }

@@ -2,22 +2,25 @@
 import widgets/shortcuts { Command }
 import ./game
 import ./views/prompt { Lookout, Welcome }
+import ./views/question { Question }
 import ./views/report { Report }
 import ./views/roads { Roads }
 import ./views/roll_call { RollCall }
 import ./views/stage { Picture }
 
-type Shortcut = go
+type Shortcut = go | skip
 
 // At other times, Space presses the main button, which has the focus.
 live commands: List<Command<Shortcut>> = match game.play.phase {
   :watching => [Command { id: Shortcut.go, label: "Go", keys: "space" }]
+  :guessing => [Command { id: Shortcut.skip, label: "No idea", keys: "escape" }]
   else => []
 }
 
 fn run(shortcut: Shortcut) {
   match shortcut {
     :go => game.call()
+    :skip => game.skip_guess()
   }
 }
 
@@ -43,6 +46,9 @@ view Page() {
       match @phase {
         :ready => <Welcome key={game.play.level}/>
         :watching => <Lookout/>
+        :guessing => if game.play.to_place.first() is some(vehicle) {
+          <Question key={vehicle} vehicle={vehicle}/>
+        }
         :crossing => {}
         :over => <Report/>
       }

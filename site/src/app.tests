@@ -1,5 +1,5 @@
 import test_tabs { css, wait }
-import ./playing { cross_at, finish, open_game, text_of, watch }
+import ./playing { cross_at, finish, open_game, skip_questions, text_of, watch }
 
 with test_tabs
 
@@ -43,6 +43,7 @@ test "the picture and the button both make the call, and a second press doesn't 
   tab = open_game()
   watch(tab, 3s)
   tab.click(each(css("canvas"), "Go!"))
+  skip_questions(tab)
   wait(2s)
   expect text_of(tab, ".roll-call p") == "0 waiting · 4 on the road · 2 across"
   expect text_of(tab, "[data-place=across]") == "Pip | Dot"

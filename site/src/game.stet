@@ -6,6 +6,9 @@ import ./rules/traffic { make_round }
 
 pub var play = new_play(:dawn)
 
+// Where the player has put the vehicle that's being asked about, if they've moved it.
+pub var marker: Int? = none
+
 // With "?seed=7" in the address, each road always has the same traffic.
 fn new_play(level: Level) -> Play {
   seed = router.query("seed")?.to_int() else Random.below(1_000_000_000)
@@ -14,7 +17,10 @@ fn new_play(level: Level) -> Play {
 
 pub fn start() { @play.start() }
 
-pub fn choose(level: Level) { @play = new_play(level) }
+pub fn choose(level: Level) {
+  @play = new_play(level)
+  @marker = none
+}
 
 pub fn try_again() {
   choose(@play.level)
@@ -22,6 +28,23 @@ pub fn try_again() {
 }
 
 pub fn call() { @play.call() }
+
+pub fn move_marker(distance: Int) {
+  vehicle = @play.to_place.first() else return
+  room = @play.level.hedge().hiding_places(vehicle)
+  @marker = distance.clamp(room.from, room.to)
+}
+
+pub fn confirm_guess() {
+  if @marker is not none { answer(@marker) }
+}
+
+pub fn skip_guess() { answer(none) }
+
+fn answer(distance: Int?) {
+  @play.answer(distance)
+  @marker = none
+}
 
 pub fn advance(elapsed: Size) {
   if @play.is_running() { @play.advance(elapsed) }

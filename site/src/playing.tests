@@ -23,7 +23,14 @@ pub fn watch(tab: BrowserTab, time: Duration) {
   wait(4500ms + time)
 }
 
-pub fn finish(tab: BrowserTab) { expect becomes_true(12s, () => tab.is_visible("Try again")) }
+pub fn finish(tab: BrowserTab) {
+  skip_questions(tab)
+  expect becomes_true(12s, () => tab.is_visible("Try again"))
+}
+
+pub fn skip_questions(tab: BrowserTab) {
+  while tab.is_visible("No idea") { tab.click("No idea") }
+}
 
 pub fn cross_at(tab: BrowserTab, time: Duration) {
   watch(tab, time)

@@ -1,6 +1,7 @@
 // One go at a road, from the first look at it until everyone is in the pond.
 import ./brood { Duck, Place, RollCall }
 import ./crossing { Crossing }
+import ./guess { Guess, vehicles_to_place }
 import ./level { Level }
 import ./round { Round, time_limit }
 import ./traffic { gathering_time }
@@ -9,7 +10,10 @@ import ./vehicle { Vehicle }
 // The round goes on for this long after the road is clear, while the ducklings reach the water.
 const settling_time = 2200
 
-pub type Phase = ready | watching | crossing | over
+// After the last guess, time stays frozen for this long, to show where the vehicles really are.
+const reveal_time = 1250
+
+pub type Phase = ready | watching | guessing | crossing | over
 
 pub type Play {
   pub readonly level: Level,
@@ -17,6 +21,9 @@ pub type Play {
   pub readonly phase: Phase = :ready,
   pub readonly now: Int = -gathering_time,
   pub readonly crossing: Crossing? = none,
+  pub readonly to_place: List<Vehicle> = [],
+  pub readonly guesses: List<Guess> = [],
+  pause: Int = 0,
 }
 
 pub fn Play.new(level: Level, round: Round) -> Play { Play { level, round } }
@@ -33,7 +40,23 @@ pub fn Play.call(edit self) {
 
   if not @can_call() { return }
   @crossing = Crossing(@round, @now)
-  @phase = :crossing
+  @to_place = vehicles_to_place(@round.traffic, @level.hedge(), @now)
+  @phase = if @to_place.is_empty() { :crossing } else { :guessing }
+}
+
+// Places the vehicle that's being asked about, or passes over it if `distance` is none.
+pub fn Play.answer(edit self, distance: Int?) {
+  // No answer changes what happens on the road.
+  claim @crossing == old @crossing and @now == old @now
+
+  if @to_place.is_empty() { return }
+  vehicle = @to_place.remove(0)
+  if distance is some(placed) {
+    @guesses.push(Guess { vehicle, time: @now, distance: placed })
+    @pause = reveal_time
+  }
+
+  if @to_place.is_empty() { @phase = :crossing }
 }
 
 pub fn Play.end(self) -> Int {
@@ -45,7 +68,9 @@ pub fn Play.is_running(self) -> Bool { @phase is :watching | :crossing }
 
 pub fn Play.advance(edit self, elapsed: Size) {
   if not @is_running() { return }
-  @now = min(@now + elapsed, @end())
+  paused = min(elapsed, @pause)
+  @pause -= paused
+  @now = min(@now + elapsed - paused, @end())
   if @now == @end() { @phase = :over }
 }
 

@@ -1,4 +1,4 @@
-import ./samples { sample_round }
+import ./samples { sample_round, scooter, van }
 
 pub fn watch_until(time: Int) -> Play {
   var play = Play(:dawn, sample_round())
@@ -31,6 +31,26 @@ test "with no call, the round ends with everyone still waiting" {
 test "any call gets everyone across, even at the last moment" {
   var play = watch_until(each(0, 4900, 9000, 29_999))
   play.call()
+  while play.phase == :guessing { play.answer(none) }
   play.advance(60_000)
   expect play.phase == :over and play.roll_call().across == 6
+}
+
+test "a call asks about the first hidden vehicle of each build, and time waits for the answers" {
+  var play = watch_until(11_000)
+  play.call()
+  play.advance(5000)
+  expect play.to_place == [scooter, van] and play.now == 11_000
+  play.answer(13_000)
+  play.answer(none)
+  play.answer(20_000)
+  expect play.guesses.map(guess => guess.error()) == [3000] and play.phase == :crossing
+}
+
+test "nobody is asked about a vehicle that's in view, or has only just gone in" {
+  // The scooter's tail goes in at 7,384, and its nose comes out at 11,018.
+  (time, asked) = each((7783, 0), (7784, 1), (11_017, 1), (11_018, 0))
+  var play = watch_until(time)
+  play.call()
+  expect play.to_place.count(vehicle => vehicle == scooter) == asked
 }

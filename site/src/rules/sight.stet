@@ -25,11 +25,14 @@ pub fn Hedge.stretch(self, lane: Lane) -> Span {
   Span { from: sight_line(hedge_end, lane), to: sight_line(@reach, lane) }
 }
 
+// Where a vehicle's nose can be while all of it is hidden.
+pub fn Hedge.hiding_places(self, vehicle: Vehicle) -> Span {
+  stretch = @stretch(vehicle.lane)
+  Span { from: stretch.from, to: stretch.to - vehicle.kind.length }
+}
+
 // From when a vehicle's tail goes in until its nose is due out.
 pub fn Hedge.time_hidden(self, vehicle: Vehicle) -> Span {
-  stretch = @stretch(vehicle.lane)
-  Span {
-    from: vehicle.time_at(stretch.to - vehicle.kind.length),
-    to: vehicle.time_at(stretch.from),
-  }
+  places = @hiding_places(vehicle)
+  Span { from: vehicle.time_at(places.to), to: vehicle.time_at(places.from) }
 }

@@ -28,7 +28,7 @@ pub fn pose_of(play: Play, duck: Duck) -> Pose {
   to_go = F64(max(0, -play.now)) / F64(gathering_time)
   is_walking = to_go > 0.0 and play.phase != :ready
   Pose {
-    place: (x - 110.0 * to_go, y + 14.0 * to_go),
+    place: (x - (70.0 + 16.0 * F64(duck)) * to_go, y + (52.0 - 9.0 * F64(duck)) * to_go),
     gait: if is_walking { :walking } else { :standing },
   }
 }

@@ -7,6 +7,7 @@ test "every duck stays in the picture, and none jumps" (level: Level, seed: u8, 
   while play.phase != :over {
     before = everyone.map(duck => pose_of(play, duck).place)
     if play.now >= Int(moment) * 10 { play.call() }
+    play.answer(none)
     play.advance(200)
     for duck in everyone {
       (x, y) = pose_of(play, duck).place

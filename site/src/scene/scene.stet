@@ -7,6 +7,7 @@ import ./brush { Brush, mix, white }
 import ./camera { scene_height, scene_width }
 import ./ducks { paint_duck }
 import ./family { everyone, pose_of }
+import ./markers { paint_guess, paint_question }
 import ./remarks { paint_remarks }
 import ./hedge { paint_hedge }
 import ./landscape { paint_landscape }
@@ -49,7 +50,13 @@ fn brush_for(canvas: HTMLCanvasElement, level: Level) -> Brush {
 }
 
 // `clock` keeps the ducks fidgeting while the round's own time stands still.
-pub fn paint_scene(canvas: HTMLCanvasElement, scenery: Scenery, play: Play, clock: Int) {
+pub fn paint_scene(
+  canvas: HTMLCanvasElement,
+  scenery: Scenery,
+  play: Play,
+  marker: Int?,
+  clock: Int,
+) {
   if canvas.width != scenery.pixels { set_width(canvas, scenery.pixels) }
   brush = brush_for(canvas, play.level)
   traffic = sightings(play, clock)
@@ -65,6 +72,14 @@ pub fn paint_scene(canvas: HTMLCanvasElement, scenery: Scenery, play: Play, cloc
 
   paint_layer(brush, scenery.hedge, hedge_opacity(play))
   paint_ducks(brush, play, clock, lane => lane < 0)
+  if play.to_place.first() is some(vehicle) {
+    paint_question(brush.glowing(), play.level.hedge(), vehicle, marker)
+  }
+
+  if play.phase != :guessing {
+    for guess in play.guesses { paint_guess(brush.glowing(), guess, play.now) }
+  }
+
   paint_remarks(brush.glowing(), play, traffic)
 }
 

@@ -1,8 +1,9 @@
 // What came of the call.
 import ../game
+import ../rules/guess { Guess }
 import ../rules/outcome { Outcome, outcome_of }
 import ../rules/vehicle { Vehicle }
-import ./units { seconds }
+import ./units { meters, seconds }
 
 pub view Report() {
   live outcome = outcome_of(game.play.crossing)
@@ -12,6 +13,9 @@ pub view Report() {
   <section class="note report">
     <h2>{headline(@outcome, is_last: @level.next() is none)}</h2>
     <p role="status">{explain(@outcome)}</p>
+    <ul class="guesses">
+      for guess in game.play.guesses key guess.vehicle { <li>{explain_guess(guess)}</li> }
+    </ul>
     <footer>
       if @next is some(next) {
         <button class="primary" autofocus on.click={game.choose(next)}>"Next road"</button>
@@ -39,6 +43,12 @@ fn explain(outcome: Outcome) -> Text {
     :early(culprit, miss) => explain_miss(culprit, miss, "early")
     :late(culprit, miss) => explain_miss(culprit, miss, "late")
   }
+}
+
+fn explain_guess(guess: Guess) -> Text {
+  (name, error) = (guess.vehicle.name(), guess.error())
+  if error.abs() < 500 { return "You put the {name} right where it was." }
+  "You put the {name} {meters(error.abs())} {if error > 0 { "farther away" } else { "nearer" }} than it was."
 }
 
 fn explain_miss(culprit: Vehicle, miss: Int, side: Str) -> Text {

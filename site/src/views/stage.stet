@@ -1,18 +1,41 @@
 // The canvas, and the loop that moves the game on and paints it.
 import browser
 import ../game
+import ../rules/road { lane_middle }
+import ../scene/camera { distance_under, meters, scene_width }
 import ../scene/scene { Scenery, paint_scene }
 
 // A hidden tab gets no frames. A longer gap counts as this much, so the round waits for the player.
 const longest_frame = 250
 
 pub view Picture() {
+  var is_dragging = false
+
+  fn press(event: PointerEvent) {
+    if event.button != 0 { return }
+    @is_dragging = game.play.phase == :guessing
+    if @is_dragging { drag_marker(event) } else { game.call() }
+  }
+
   <canvas
+    class.guessing={game.play.phase == :guessing}
     role="img"
     aria-label="A mother duck and six ducklings, by a road that passes behind a hedge"
-    on.pointerdown={if event.button == 0 { game.call() }}
+    on.pointerdown={press(event)}
+    on.pointermove={if @is_dragging { drag_marker(event) }}
+    on.pointerup={@is_dragging = false}
+    on.pointercancel={@is_dragging = false}
+    // This leaves the focus where it is, so that the keys go on working.
+    on.mousedown={event.prevent_default()}
     on.mount={await animate(element)}
   ></canvas>
+}
+
+fn drag_marker(event: PointerEvent) {
+  vehicle = game.play.to_place.first() else return
+  x = (event.x / event.width).clamp(0, 1) * scene_width
+  middle = distance_under(x, meters(lane_middle(vehicle.lane)))
+  game.move_marker((middle * 1000.0).to_int_clamped() - vehicle.kind.length / 2)
 }
 
 fn animate(canvas: HTMLCanvasElement) {
@@ -20,7 +43,7 @@ fn animate(canvas: HTMLCanvasElement) {
   var last_frame = await next_frame()
   var clock = 0
   loop {
-    paint_scene(canvas, scenery, game.play, clock)
+    paint_scene(canvas, scenery, game.play, game.marker, clock)
     frame = await next_frame()
     elapsed = (frame - last_frame).clamp(0, longest_frame)
     last_frame = frame

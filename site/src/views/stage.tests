@@ -1,5 +1,5 @@
 import test_tabs { BrowserTab, TestColor, css, wait }
-import ../playing { open_game, watch }
+import ../playing { open_game, skip_questions, watch }
 import ../scene/camera { Point, project, scene_width }
 
 with test_tabs
@@ -29,6 +29,7 @@ test "after a late call, the van stands at the line while a duckling passes" {
   tab = open_game()
   watch(tab, 6s)
   tab.press("space")
+  skip_questions(tab)
   wait(1750ms)
   (x, y) = project(0.45, 1.45)
   puddle = color_at(tab, (x + 4.0, y - 10.0))

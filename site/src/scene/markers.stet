@@ -1,0 +1,40 @@
+// The player's guesses, as they're made and once the truth is out.
+import ../rules/guess { Guess }
+import ../rules/road { lane_middle }
+import ../rules/sight { Hedge }
+import ../rules/vehicle { Vehicle }
+import ./brush { Brush, white }
+import ./camera { meters, patch, project }
+import ./remarks { paint_bubble }
+import ./vehicles { paint_vehicle }
+
+// A guess fades for this long after the traffic moves on.
+const fading_time = 900.0
+
+// `marker` is none until the player has moved it.
+pub fn paint_question(brush: Brush, hedge: Hedge, vehicle: Vehicle, marker: Int?) {
+  (stretch, across) = (hedge.stretch(vehicle.lane), meters(lane_middle(vehicle.lane)))
+  lane = patch(meters(stretch.from), meters(stretch.to), across - 1.5, across + 1.5)
+  brush.faded(0.8).polygon(lane, 0x565b66)
+  brush.faded(0.8).line(lane + [lane[0]], 1.5, white)
+  distance = marker else hedge.hiding_places(vehicle).to
+  paint_vehicle(brush, vehicle, distance)
+  roof = project(
+    meters(distance + vehicle.kind.length / 2),
+    across,
+    up: if vehicle.kind.build == :small { 2.6 } else { 4.0 },
+  )
+  paint_bubble(brush, roof, if marker is none { "Drag me →" } else { "Here?" }, size: 0.85)
+}
+
+pub fn paint_guess(brush: Brush, guess: Guess, now: Int) {
+  opacity = 1.0 - F64((now - guess.time).abs()) / fading_time
+  if opacity <= 0.0 { return }
+  across = meters(lane_middle(guess.vehicle.lane))
+  (guessed, actual) = (meters(guess.distance), meters(guess.vehicle.distance_at(guess.time)))
+  paint_vehicle(brush.faded(0.35 * opacity), guess.vehicle, guess.distance)
+  ends = [project(guessed, across - 1.2), project(actual, across - 1.2)]
+  brush.faded(opacity).line(ends, 3, white)
+  for end in ends { brush.faded(opacity).dot(end, 4.5, white) }
+  paint_bubble(brush.faded(opacity), project(guessed + 1.5, across, up: 3), "Your guess", size: 0.7)
+}

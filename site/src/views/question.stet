@@ -1,0 +1,33 @@
+// Asks where a hidden vehicle has got to.
+import ../game
+import ../rules/vehicle { Vehicle }
+import ./units { whole_meters }
+
+pub view Question(vehicle: Vehicle) {
+  live room = game.play.level.hedge().hiding_places(vehicle)
+  live distance = game.marker else @room.to
+
+  <section class="note prompt">
+    <h2>"Where's the {vehicle.name()} now?"</h2>
+    <p>"Time is frozen. Drag it along the hedge, or use the arrow keys."</p>
+    // The slider counts down toward the ducks, so that it runs the same way as the road.
+    <input
+      type="range"
+      autofocus
+      aria-label="Your guess"
+      aria-valuetext="{whole_meters(@distance)} from the ducks"
+      min={-@room.to / 1000}
+      max={-@room.from / 1000}
+      value={-@distance / 1000}
+      on.input={game.move_marker(-value * 1000)}
+      on.keydown.enter={game.confirm_guess()}
+      on.keydown.space.prevent={game.confirm_guess()}
+    />
+    <footer>
+      <button class="primary" disabled={game.marker is none} on.click={game.confirm_guess()}>
+        "It's there"
+      </button>
+      <button class="ghost" on.click={game.skip_guess()}>"No idea"</button>
+    </footer>
+  </section>
+}

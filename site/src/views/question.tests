@@ -1,0 +1,70 @@
+import test_tabs { BrowserTab, css, wait }
+import ../playing { finish, open_game, text_of, watch }
+import ../scene/camera { project, scene_width }
+
+with test_tabs
+
+// At 5 s, the mini is 38.2 m away and the van is 14.5 m away.
+fn call_with_two_hidden() -> BrowserTab {
+  tab = open_game()
+  watch(tab, 5s)
+  tab.press("space")
+  tab
+}
+
+fn point_at_far_lane(tab: BrowserTab, distance: F64) {
+  scale = tab.bounding_box(css("canvas")).width / scene_width
+  tab.point_at(css("canvas"), project(distance, 4.5).0 * scale, 300)
+}
+
+test "each guess is compared with where the vehicle was at the call" {
+  tab = call_with_two_hidden()
+  wait(5s)
+  expect text_of(tab, ".prompt h2") == "Where's the orange mini now?"
+  tab.type("Your guess", "-44")
+  tab.double_click("It's there")
+  expect text_of(tab, ".prompt h2") == "Where's the pink van now?"
+  tab.type("Your guess", "-13")
+  tab.press("right")
+  tab.press("enter")
+  finish(tab)
+  expect tab.texts(css(".guesses li")) == [
+    "You put the orange mini 5.8 m farther away than it was.",
+    "You put the pink van 2.5 m nearer than it was.",
+  ]
+}
+
+test "a marker that hasn't been moved isn't taken as a guess" {
+  tab = call_with_two_hidden()
+  tab.press("space")
+  tab.press("enter")
+  expect tab.is_disabled("It's there") and tab.is_visible("Where's the orange mini now?")
+  tab.press_in("No idea", "enter")
+  expect tab.is_focused("Your guess") and tab.is_visible("Where's the pink van now?")
+  tab.press("escape")
+  wait(8s)
+  expect tab.is_visible("Try again") and tab.count(css(".guesses li")) == 0
+}
+
+test "the marker follows a drag by its middle, and stays behind the hedge" {
+  tab = call_with_two_hidden()
+  point_at_far_lane(tab, 0)
+  tab.pointer_down()
+  expect tab.attribute("Your guess", "aria-valuetext") == "10 m from the ducks"
+  point_at_far_lane(tab, 31.8)
+  tab.pointer_up()
+  point_at_far_lane(tab, 15)
+  expect tab.attribute("Your guess", "aria-valuetext") == "30 m from the ducks"
+  tab.press("space")
+  expect tab.is_visible("Where's the pink van now?")
+}
+
+test "the press that makes the call doesn't go on to drag the marker" {
+  tab = open_game()
+  watch(tab, 5s)
+  point_at_far_lane(tab, 30)
+  tab.pointer_down()
+  point_at_far_lane(tab, 20)
+  tab.pointer_up()
+  expect tab.is_disabled("It's there") and tab.is_focused("Your guess")
+}
