@@ -17,7 +17,7 @@ html, body { background: #f5efdc; }
 h1, h2, p { margin: 0; }
 h1 { font-size: clamp(1.35rem, 3vw, 2rem); color: #24502c; }
 h1 em { font-weight: 400; font-size: 0.75em; }
-h2 { font-size: 1.4rem; }
+h2 { font-family: var(--font-heading); font-size: 1.5rem; letter-spacing: -0.01em; }
 h2 small { font: 0.85rem var(--font-sans); color: var(--muted-foreground); }
 
 /* The page narrows in a low window, so that the whole picture shows without scrolling. */
@@ -54,3 +54,9 @@ main > header { display: flex; flex-wrap: wrap; align-items: center; justify-con
   .report { padding: 1.4rem 1.6rem; gap: 0.8rem; }
   .report h2 { font-size: 1.9rem; }
 }
+
+.note > header { display: flex; flex-wrap: wrap; align-items: baseline; justify-content: space-between; gap: 0.3rem 1rem; }
+.legend { display: flex; flex-wrap: wrap; gap: 0 1rem; font-size: 0.82rem; }
+.legend li { display: flex; align-items: center; gap: 0.35rem; margin: 0; }
+.legend li::before { content: ""; width: 1.2em; height: 0.75em; border-radius: 2px; background: var(--key); }
+.legend .round::before { width: 0.75em; border-radius: 50%; }

@@ -1,6 +1,7 @@
 // Ducklings and the Hedge: a game of judging when hidden traffic will arrive.
 import widgets/shortcuts { Command }
 import ./game
+import ./views/diagram { Diagram }
 import ./views/prompt { Lookout, Welcome }
 import ./views/question { Question }
 import ./views/report { Report }
@@ -53,5 +54,6 @@ view Page() {
         :over => <Report/>
       }
     </div>
+    if @phase == :over { <Diagram/> }
   </main>
 }

@@ -66,3 +66,14 @@ pub fn Round.openings(self) -> List<Span> {
 
   openings
 }
+
+// The times when one lane is clear for long enough to cross it, whatever the others are doing.
+pub fn Round.gaps_in(self, lane: Lane) -> List<Span> {
+  needed = @brood.time_in(lane)
+  var gaps: List<Span> = [Span { from: needed.from, to: time_limit + needed.to }]
+  for vehicle in @traffic {
+    if vehicle.lane == lane { gaps = span.without(gaps, vehicle.passing()) }
+  }
+
+  gaps.filter(gap => gap.length() >= needed.length())
+}

@@ -23,3 +23,12 @@ test "a vehicle is left out if it would spoil the promised opening, or is off th
   expect Round(1, family, [bus, scooter], Span { from: 5000, to: 7000 }).traffic == [scooter]
   expect Round(0, family, [bus, scooter], Span { from: 7000, to: 8000 }).traffic == [bus]
 }
+
+test "a lane's gaps are those that the whole brood fits in" {
+  round = Round(1, family, [bus, scooter, Vehicle { ..scooter, arrival: 14_000 }], Span {
+    from: 0,
+    to: 800,
+  })
+
+  expect round.gaps_in(1) == [Span { from: 900, to: 11_880 }, Span { from: 14_380, to: 32_960 }]
+}

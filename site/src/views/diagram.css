@@ -1,0 +1,63 @@
+.diagram { --room: #9ad6a8; --hidden: #e2e0cf; }
+.scroller { overflow-x: auto; }
+
+/* The margins leave room for the lanes' names, the distances and the label on the call. */
+.plot { position: relative; min-width: 760px; margin: 1.5rem 2.4rem 0 4.4rem; font-size: 0.75rem; }
+.plot span { position: absolute; white-space: nowrap; pointer-events: none; }
+
+h3 {
+  position: absolute;
+  top: 50%;
+  right: 100%;
+  margin: 0 0.5rem 0 0;
+  translate: 0 -50%;
+  font: 600 0.8rem var(--font-sans);
+  white-space: nowrap;
+}
+
+.openings { position: relative; height: 26px; border-radius: 4px; background: #f3ecd9; }
+
+.opening {
+  position: absolute;
+  display: grid;
+  place-content: center;
+  height: 100%;
+  overflow: hidden;
+  border-radius: 4px;
+  background: var(--safe);
+  color: white;
+  font-size: 0.72rem;
+  font-weight: 600;
+  white-space: nowrap;
+}
+
+.strip { position: relative; height: max(72px, 180px / var(--lanes)); margin-top: 18px; }
+svg { display: block; width: 100%; height: 100%; border-radius: 4px; background: #faf6e9; }
+line, polygon, rect { vector-effect: non-scaling-stroke; }
+
+.hedge { fill: var(--hidden); }
+.window { fill: var(--safe); opacity: 0.13; }
+.room { fill: var(--room); }
+.brood { fill: var(--duckling); stroke: #7a5c00; }
+.path { stroke: #857b62; }
+.guess { stroke: var(--foreground); stroke-width: 9px; stroke-linecap: round; }
+
+polygon { stroke: #0007; }
+.averted { fill-opacity: 0.25; stroke-dasharray: 2 2; }
+.braked { stroke: var(--alarm); stroke-width: 2px; }
+[data-paint="red"] { fill: #e2402f; }
+[data-paint="orange"] { fill: #f5861f; }
+[data-paint="yellow"] { fill: #f8d22c; }
+[data-paint="blue"] { fill: #2f86e6; }
+[data-paint="purple"] { fill: #8d55d6; }
+[data-paint="pink"] { fill: #f98fc0; }
+[data-paint="white"] { fill: white; }
+
+.kind, .distance, .axis { color: var(--muted-foreground); }
+.kind { bottom: 100%; translate: -50%; font-size: 0.72rem; line-height: 1.3; }
+.distance { left: 100%; margin-left: 5px; translate: 0 50%; }
+.axis { position: relative; height: 1.4rem; }
+.axis span { top: 2px; translate: -50%; }
+
+.call { position: absolute; top: -4px; bottom: 1.4rem; width: 2px; margin-left: -1px; background: var(--foreground); pointer-events: none; }
+.call span { bottom: 100%; translate: -50%; font-weight: 600; }

@@ -1,0 +1,145 @@
+// The diagram of time against distance, with a strip for each lane.
+import ../game
+import ../rules/play { Play }
+import ../rules/road { Lane }
+import ../rules/round { time_limit }
+import ../rules/span { Span }
+import ./ribbons { braked_ribbon, distances, percent_along, steady_ribbon, times, x_of, y_of }
+import ./units { seconds }
+
+pub view Diagram() {
+  live play = game.play
+
+  <section class="note diagram">
+    <header>
+      <h2>"Time against distance"</h2>
+      <Legend/>
+    </header>
+    <div class="scroller">
+      <div class="plot" style.--lanes={@play.round.far_lane + 1}>
+        <Openings play={@play}/>
+        for lane in reverse 0..=@play.round.far_lane { <Strip play={@play} lane={lane}/> }
+        <div class="axis" aria-hidden="true">
+          for time in 0..=time_limit by 5000 {
+            <span style.left="{percent_along(times, time)}%">"{time / 1000} s"</span>
+          }
+        </div>
+        if @play.crossing is some(crossing) {
+          <div class="call" style.left="{percent_along(times, crossing.call)}%">
+            <span>"Your call, {seconds(crossing.call)}"</span>
+          </div>
+        }
+      </div>
+    </div>
+    <p class="muted">
+      "Each ribbon is a vehicle coming down to the ducks' path. A steeper one is faster, and a "
+      "thicker one is longer. An opening is when the gaps in all the lanes line up."
+    </p>
+  </section>
+}
+
+view Legend() {
+  <ul class="legend">
+    <li style.--key="var(--safe)">"Safe opening"</li>
+    <li style.--key="var(--room)">"Gap that fits the brood"</li>
+    <li style.--key="var(--duckling)">"Your brood"</li>
+    <li style.--key="var(--hidden)">"Behind the hedge"</li>
+    <li class="round" style.--key="var(--foreground)">"Your guess"</li>
+  </ul>
+}
+
+view Openings(play: Play) {
+  <div class="openings">
+    <h3>"Set off"</h3>
+    for opening in play.round.openings() key opening.from {
+      <div
+        class="opening"
+        title="From {seconds(opening.from)} to {seconds(opening.to)}"
+        style.left="{percent_along(times, opening.from)}%"
+        style.right="{100.0 - percent_along(times, opening.to)}%"
+      >
+        {seconds(opening.length())}
+      </div>
+    }
+  </div>
+}
+
+view Strip(play: Play, lane: Lane) {
+  live name = if lane == 0 {
+    "Near lane"
+  } else if lane == play.round.far_lane {
+    "Far lane"
+  } else {
+    "Lane {lane + 1}"
+  }
+
+  live vehicles = play.round.traffic.filter(vehicle => vehicle.lane == lane)
+  live hidden = play.level.hedge().stretch(lane)
+
+  <div class="strip" data-lane={lane}>
+    <h3>{@name}</h3>
+    <svg
+      role="img"
+      aria-label="{@name}, with {@vehicles.size.with_noun("vehicle", "vehicles")}"
+      viewBox="{x_of(times.from)} {y_of(distances.to)} {x_of(times.length())} {-y_of(distances.length())}"
+      preserveAspectRatio="none"
+    >
+      <Block class="hedge" time={times} distance={@hidden}/>
+      for opening in play.round.openings() key opening.from {
+        <Block class="window" time={opening} distance={distances}/>
+      }
+      for gap in play.round.gaps_in(lane) key gap.from {
+        <Block class="room" time={gap} distance={Span { from: -7000, to: 7000 }}/>
+      }
+      <line class="path" x1={x_of(times.from)} x2={x_of(times.to)}/>
+      for vehicle in @vehicles key vehicle.arrival {
+        braked = braked_ribbon(play, vehicle)
+        <g data-paint={vehicle.paint.name}>
+          <title>"The {vehicle.name()}, at {vehicle.speed} m/s"</title>
+          <polygon class.averted={braked is not none} points={steady_ribbon(vehicle)}/>
+          if braked is some(points) { <polygon class="braked" points={points}/> }
+        </g>
+      }
+      <Marks play={play} lane={lane}/>
+    </svg>
+    for vehicle in @vehicles key vehicle.arrival {
+      time = vehicle.time_at(distances.to - vehicle.kind.length / 2)
+      if time > times.from {
+        <span class="kind" style.left="{percent_along(times, time)}%">{vehicle.kind.label}</span>
+      }
+    }
+    for distance in [0, 40_000, 80_000] {
+      <span class="distance" style.bottom="{percent_along(distances, distance)}%">
+        "{distance / 1000} m"
+      </span>
+    }
+  </div>
+}
+
+// What the player did in this lane.
+view Marks(play: Play, lane: Lane) {
+  <g>
+    if play.crossing is some(crossing) {
+      <Block
+        class="brood"
+        time={play.round.brood.time_in(lane, crossing.departure)}
+        distance={Span { from: -4000, to: 4000 }}
+      />
+    }
+    for guess in play.guesses key guess.vehicle {
+      if guess.vehicle.lane != lane { continue }
+      (x, y) = (x_of(guess.time), y_of(guess.distance))
+      <line class="guess" x1={x} y1={y} x2={x} y2={y}/>
+    }
+  </g>
+}
+
+view Block(time: Span, distance: Span, ...rect) {
+  <rect
+    x={x_of(time.from)}
+    y={y_of(distance.to)}
+    width={x_of(time.length())}
+    height={-y_of(distance.length())}
+    ...
+  />
+}

@@ -1,0 +1,45 @@
+import test_tabs { BrowserTab, css, wait }
+import ../playing { finish, open_game, text_of, watch }
+
+with test_tabs
+
+// Reads a place on the screen off the axis, as a person would.
+fn seconds_at(tab: BrowserTab, x: F64) -> F64 {
+  ticks = tab.bounding_boxes(css(".axis span")).map(box => box.x + box.width / 2.0)
+  (30.0 * (x - ticks[0]) / (ticks[6] - ticks[0])).round_to(1)
+}
+
+fn extents(tab: BrowserTab, selector: Str) -> List<(F64, F64)> {
+  tab.bounding_boxes(css(selector))
+    .map(box => (seconds_at(tab, box.x), seconds_at(tab, box.x + box.width)))
+}
+
+test "every opening is shown, but only once the round is over" {
+  tab = open_game()
+  watch(tab, 29s)
+  expect tab.count(css(".diagram")) == 0
+  wait(2s)
+  expect extents(tab, ".opening") == [(2.4, 4.6), (9.7, 11.6), (17.6, 19.0), (24.7, 26.4)]
+  expect text_of(tab, ".opening") == "2.2 s | 1.9 s | 1.4 s | 1.8 s"
+  expect extents(tab, "[data-lane='1'] .room")[0] == (3.1, 8.7)
+  expect tab.count(css("[data-lane='0'] polygon")) == 7
+    and tab.count(css("[data-lane='1'] polygon")) == 6
+  expect tab.count(css(".brood, .call, .braked")) == 0
+}
+
+test "the call, the brood, the guess and the braking are where they happened" {
+  tab = open_game()
+  watch(tab, 5s)
+  tab.press("space")
+  tab.type("Your guess", "-44")
+  tab.click("It's there")
+  finish(tab)
+  expect extents(tab, ".call") == [(5.0, 5.0)] and text_of(tab, ".call") == "Your call, 5.0 s"
+  expect tab.attribute(css("[data-lane='0'] .brood"), "x") == "5.3"
+  expect tab.attribute(css("[data-lane='1'] .brood"), "x") == "5.9"
+  expect tab.attribute(css("[data-lane='1'] .brood"), "width") == "1.76"
+  expect tab.attribute(css("[data-lane='1'] .guess"), "y1") == "-44"
+  expect tab.attribute(css("[data-lane='0'] .hedge"), "y") == "-44"
+  expect tab.count(css("[data-paint=pink] .braked")) == 1
+    and tab.count(css("[data-lane='1'] .braked")) == 0
+}
