@@ -4,6 +4,7 @@ import ./game
 import ./views/diagram { Diagram }
 import ./views/prompt { Lookout, Welcome }
 import ./views/question { Question }
+import ./views/replay { Caption }
 import ./views/report { Report }
 import ./views/roads { Roads }
 import ./views/roll_call { RollCall }
@@ -42,7 +43,8 @@ view Page() {
     <div class="stage" class.over={@phase == :over}>
       <div class="frame">
         <Picture/>
-        <RollCall play={game.play}/>
+        <Caption/>
+        <RollCall play={game.shown}/>
       </div>
       match @phase {
         :ready => <Welcome key={game.play.level}/>

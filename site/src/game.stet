@@ -9,6 +9,10 @@ pub var play = new_play(:dawn)
 // Where the player has put the vehicle that's being asked about, if they've moved it.
 pub var marker: Int? = none
 
+// A finished round can be looked at again. That leaves `play`, and so the result, as it was.
+var replay: Play? = none
+pub live shown = @replay else @play
+
 // With "?seed=7" in the address, each road always has the same traffic.
 fn new_play(level: Level) -> Play {
   seed = router.query("seed")?.to_int() else Random.below(1_000_000_000)
@@ -19,6 +23,7 @@ pub fn start() { @play.start() }
 
 pub fn choose(level: Level) {
   @play = new_play(level)
+  @replay = none
   @marker = none
 }
 
@@ -46,6 +51,11 @@ fn answer(distance: Int?) {
   @marker = none
 }
 
+pub fn replay_call(time: Int) { @replay = @play.rerun(time) }
+
+pub fn wind_to(time: Int) { @replay = @shown.still_at(time) }
+
 pub fn advance(elapsed: Size) {
+  if @shown.is_running() and edit @replay is some(replay) { replay.advance(elapsed) }
   if @play.is_running() { @play.advance(elapsed) }
 }

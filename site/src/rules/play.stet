@@ -13,6 +13,8 @@ const settling_time = 2200
 // After the last guess, time stays frozen for this long, to show where the vehicles really are.
 const reveal_time = 1250
 
+const run_up = 2500
+
 pub type Phase = ready | watching | guessing | crossing | over
 
 pub type Play {
@@ -95,3 +97,14 @@ pub fn Play.roll_call(self) -> RollCall {
 }
 
 pub fn Play.seconds_left(self) -> Int { (time_limit - @now.clamp(0, time_limit)).ceil_div(1000) }
+
+// The round as it stood at another moment.
+pub fn Play.still_at(self, time: Int) -> Play {
+  Play { ..self, phase: :over, now: min(max(time, -gathering_time), @end()) }
+}
+
+// The round running again from a little before `call`, as it would have gone with that call.
+pub fn Play.rerun(self, call: Int) -> Play {
+  guesses = @guesses.filter(guess => guess.time == call)
+  Play { ..self, phase: :crossing, now: call - run_up, crossing: Crossing(@round, call), guesses }
+}

@@ -22,6 +22,8 @@ h3 {
   display: grid;
   place-content: center;
   height: 100%;
+  min-height: 0;
+  padding: 0;
   overflow: hidden;
   border-radius: 4px;
   background: var(--safe);
@@ -30,6 +32,8 @@ h3 {
   font-weight: 600;
   white-space: nowrap;
 }
+
+.opening:hover { background: var(--primary); }
 
 .strip { position: relative; height: max(72px, 180px / var(--lanes)); margin-top: 18px; }
 svg { display: block; width: 100%; height: 100%; border-radius: 4px; background: #faf6e9; }
@@ -59,5 +63,5 @@ polygon { stroke: #0007; }
 .axis { position: relative; height: 1.4rem; }
 .axis span { top: 2px; translate: -50%; }
 
-.call { position: absolute; top: -4px; bottom: 1.4rem; width: 2px; margin-left: -1px; background: var(--foreground); pointer-events: none; }
+.call { position: absolute; top: -4px; bottom: 2.8rem; width: 2px; margin-left: -1px; background: var(--foreground); pointer-events: none; }
 .call span { bottom: 100%; translate: -50%; font-weight: 600; }

@@ -4,6 +4,7 @@ import ../rules/play { Play }
 import ../rules/road { Lane }
 import ../rules/round { time_limit }
 import ../rules/span { Span }
+import ./replay { Scrubber, watch_call }
 import ./ribbons { braked_ribbon, distances, percent_along, steady_ribbon, times, x_of, y_of }
 import ./units { seconds }
 
@@ -24,6 +25,7 @@ pub view Diagram() {
             <span style.left="{percent_along(times, time)}%">"{time / 1000} s"</span>
           }
         </div>
+        <Scrubber/>
         if @play.crossing is some(crossing) {
           <div class="call" style.left="{percent_along(times, crossing.call)}%">
             <span>"Your call, {seconds(crossing.call)}"</span>
@@ -33,7 +35,8 @@ pub view Diagram() {
     </div>
     <p class="muted">
       "Each ribbon is a vehicle coming down to the ducks' path. A steeper one is faster, and a "
-      "thicker one is longer. An opening is when the gaps in all the lanes line up."
+      "thicker one is longer. An opening is when the gaps in all the lanes line up. "
+      "Press one to watch the brood take it."
     </p>
   </section>
 }
@@ -52,14 +55,15 @@ view Openings(play: Play) {
   <div class="openings">
     <h3>"Set off"</h3>
     for opening in play.round.openings() key opening.from {
-      <div
-        class="opening"
-        title="From {seconds(opening.from)} to {seconds(opening.to)}"
+      <button
+        class="opening plain"
+        aria-label="Watch the opening from {seconds(opening.from)} to {seconds(opening.to)}"
+        on.click={watch_call(opening.middle())}
         style.left="{percent_along(times, opening.from)}%"
-        style.right="{100.0 - percent_along(times, opening.to)}%"
+        style.width="{percent_along(times, times.from + opening.length())}%"
       >
         {seconds(opening.length())}
-      </div>
+      </button>
     }
   </div>
 }

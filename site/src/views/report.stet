@@ -3,6 +3,7 @@ import ../game
 import ../rules/guess { Guess }
 import ../rules/outcome { Outcome, outcome_of }
 import ../rules/vehicle { Vehicle }
+import ./replay { watch_call }
 import ./units { meters, seconds }
 
 pub view Report() {
@@ -23,6 +24,9 @@ pub view Report() {
       <button class.primary={@next is none} autofocus={@next is none} on.click={game.try_again()}>
         "Try again"
       </button>
+      if game.play.crossing is some(crossing) {
+        <button class="ghost" on.click={watch_call(crossing.call)}>"Replay"</button>
+      }
     </footer>
   </section>
 }

@@ -18,6 +18,7 @@ pub view Picture() {
   }
 
   <canvas
+    id="picture"
     class.guessing={game.play.phase == :guessing}
     role="img"
     aria-label="A mother duck and six ducklings, by a road that passes behind a hedge"
@@ -43,7 +44,7 @@ fn animate(canvas: HTMLCanvasElement) {
   var last_frame = await next_frame()
   var clock = 0
   loop {
-    paint_scene(canvas, scenery, game.play, game.marker, clock)
+    paint_scene(canvas, scenery, game.shown, game.marker, clock)
     frame = await next_frame()
     elapsed = (frame - last_frame).clamp(0, longest_frame)
     last_frame = frame

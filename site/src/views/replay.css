@@ -1,0 +1,16 @@
+.scrubber { height: 1.4rem; max-width: 100%; }
+
+/* The middle of its thumb, and not the edge, should reach each end. */
+input { display: block; width: calc(100% + 16px); max-width: none; height: 100%; min-height: 0; margin: 0 -8px; }
+
+.cursor { position: absolute; top: 0; bottom: 1.2rem; border-left: 1px dashed var(--primary); pointer-events: none; }
+
+.caption {
+  position: absolute;
+  top: 0.7rem;
+  left: 0.7rem;
+  padding: 0.2rem 0.8rem;
+  border-radius: 1rem;
+  background: var(--paper);
+  font-weight: 600;
+}
