@@ -1,5 +1,6 @@
 // The round that's being played.
 import router
+import ./journal
 import ./rules/level { Level }
 import ./rules/play { Play }
 import ./rules/traffic { make_round }
@@ -57,5 +58,7 @@ pub fn wind_to(time: Int) { @replay = @shown.still_at(time) }
 
 pub fn advance(elapsed: Size) {
   if @shown.is_running() and edit @replay is some(replay) { replay.advance(elapsed) }
-  if @play.is_running() { @play.advance(elapsed) }
+  if not @play.is_running() { return }
+  @play.advance(elapsed)
+  if @play.phase == :over { journal.record(@play) }
 }

@@ -2,6 +2,7 @@
 import ../game
 import ../rules/guess { Guess }
 import ../rules/outcome { Outcome, outcome_of }
+import ../rules/stars { Star, stars_for }
 import ../rules/vehicle { Vehicle }
 import ./replay { watch_call }
 import ./units { meters, seconds }
@@ -14,6 +15,7 @@ pub view Report() {
   <section class="note report">
     <h2>{headline(@outcome, is_last: @level.next() is none)}</h2>
     <p role="status">{explain(@outcome)}</p>
+    <Stars earned={stars_for(game.play)}/>
     <ul class="guesses">
       for guess in game.play.guesses key guess.vehicle { <li>{explain_guess(guess)}</li> }
     </ul>
@@ -29,6 +31,20 @@ pub view Report() {
       }
     </footer>
   </section>
+}
+
+view Stars(earned: [Star]) {
+  <ul class="stars">
+    for star in Star.all {
+      is_earned = earned.has(star)
+      <li class.earned={is_earned}>
+        <b role="img" aria-label={if is_earned { "Earned" } else { "Missed" }}>
+          if is_earned { "★" } else { "☆" }
+        </b>
+        <span>{star.label}</span>
+      </li>
+    }
+  </ul>
 }
 
 fn headline(outcome: Outcome, is_last: Bool = false) -> Text {

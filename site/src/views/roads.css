@@ -11,6 +11,8 @@ button {
   line-height: 1.2;
 }
 
+small { color: #a87400; font-size: 0.8rem; }
+[aria-pressed="true"] small { color: #ffdf6b; }
 button:hover { background: var(--paper); }
 button[aria-pressed="true"] { background: var(--primary); color: white; }
 

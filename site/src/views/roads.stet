@@ -1,12 +1,19 @@
 // The day's roads, to choose from.
 import ../game
+import ../journal
 import ../rules/level { Level }
 
 pub view Roads() {
   <nav aria-label="Roads">
     for level in Level.all {
-      <button aria-pressed={level == game.play.level} on.click={game.choose(level)}>
+      stars = journal.best_on(level)
+      <button
+        aria-label="{level.hour}, {stars.with_noun("star", "stars")}"
+        aria-pressed={level == game.play.level}
+        on.click={game.choose(level)}
+      >
         {level.hour}
+        <small>"{"★".repeat(stars)}{"☆".repeat(3 - stars)}"</small>
       </button>
     }
   </nav>

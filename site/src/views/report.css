@@ -1,0 +1,27 @@
+.stars { display: grid; grid-template-columns: repeat(3, 1fr); gap: 0.5rem; }
+
+.stars li {
+  display: flex;
+  align-items: center;
+  gap: 0.45rem;
+  margin: 0;
+  padding: 0.5rem 0.6rem;
+  border: 1px dashed #cfc6ad;
+  border-radius: 10px;
+  color: var(--muted-foreground);
+  font-size: 0.82rem;
+  line-height: 1.2;
+}
+
+.stars b { font-size: 1.7rem; font-weight: 400; }
+.stars .earned { border-color: transparent; background: #fff1bf; color: var(--foreground); }
+.earned b { color: #d99a00; }
+
+@media (prefers-reduced-motion: no-preference) {
+  .earned b { animation: pop 0.6s ease-out; }
+}
+
+@keyframes pop {
+  from { scale: 0; rotate: -120deg; }
+  70% { scale: 1.4; }
+}
