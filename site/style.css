@@ -32,6 +32,7 @@ main {
 }
 
 main > header { display: flex; flex-wrap: wrap; align-items: center; justify-content: space-between; gap: 0.5rem; }
+main > footer { text-align: center; }
 
 .stage { position: relative; display: grid; grid-template-columns: minmax(0, 1fr); gap: 0.75rem; }
 .frame, .note { border-radius: 16px; background: var(--paper); box-shadow: var(--lift); }

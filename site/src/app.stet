@@ -1,7 +1,10 @@
 // Ducklings and the Hedge: a game of judging when hidden traffic will arrive.
+import widgets/dialog
 import widgets/shortcuts { Command }
 import ./game
+import ./journal
 import ./views/diagram { Diagram }
+import ./views/eye_chart { EyeChart }
 import ./views/prompt { Lookout, Welcome }
 import ./views/question { Question }
 import ./views/replay { Caption }
@@ -23,6 +26,19 @@ fn run(shortcut: Shortcut) {
   match shortcut {
     :go => game.call()
     :skip => game.skip_guess()
+  }
+}
+
+action start_afresh() {
+  skip if running
+
+  if await dialog.confirm(
+    "Forget your stars and guesses?",
+    accept: "Forget them",
+    is_destructive: true,
+  ) {
+    journal.forget()
+    game.choose(:dawn)
   }
 }
 
@@ -56,6 +72,11 @@ view Page() {
         :over => <Report/>
       }
     </div>
-    if @phase == :over { <Diagram/> }
+    if @phase == :over {
+      <Diagram/>
+      <EyeChart/>
+      <footer><button class="ghost" on.click={start_afresh()}>"Start afresh"</button></footer>
+    }
+    <dialog.ConfirmDialog/>
   </main>
 }

@@ -7,7 +7,7 @@ test "a good call gets everyone over, and leads to the next road" {
   tab = open_game()
   expect text_of(tab, ".prompt strong") == "2.7 s"
   cross_at(tab, 3s)
-  expect text_of(tab, ".report p") == "You set off 0.6 s into an opening of 2.2 s."
+  expect text_of(tab, ".report [role=status]") == "You set off 0.6 s into an opening of 2.2 s."
   expect text_of(tab, ".roll-call p") == "0 waiting · 0 on the road · 6 across"
   tab.click("Next road")
   expect text_of(tab, ".prompt h2") == "Mill Road 2 lanes"
@@ -21,7 +21,7 @@ test "a bad call names who braked, and everyone still gets over" {
     (9s, "The purple sports car had to brake. You were 0.7 s too early"),
   )
   cross_at(tab, time)
-  expect text_of(tab, ".report p").starts_with(words)
+  expect text_of(tab, ".report [role=status]").starts_with(words)
   expect text_of(tab, ".roll-call p") == "0 waiting · 0 on the road · 6 across"
   expect not tab.is_visible("Next road") and tab.is_focused("Try again")
 }
@@ -49,7 +49,7 @@ test "the picture and the button both make the call, and a second press doesn't 
   expect text_of(tab, "[data-place=across]") == "Pip | Dot"
   tab.click(css("canvas"))
   finish(tab)
-  expect text_of(tab, ".report p") == "You set off 0.6 s into an opening of 2.2 s."
+  expect text_of(tab, ".report [role=status]") == "You set off 0.6 s into an opening of 2.2 s."
 }
 
 test "the round waits while its tab is hidden" {

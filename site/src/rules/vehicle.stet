@@ -1,4 +1,5 @@
 // Vehicles, and how they move when nothing is in their way.
+import json { Json }
 import ./road { Lane, path_reach }
 import ./span { Span }
 
@@ -8,6 +9,8 @@ pub table Build | label: Str {
   small         | "Small and fast"
   large         | "Large and slow"
 }
+
+pub Build is Json
 
 pub table Kind | label: Str | build: Build | length: Int | width: Int | slowest: Speed
     | fastest: Speed {

@@ -4,6 +4,7 @@ import ../rules/guess { Guess }
 import ../rules/outcome { Outcome, outcome_of }
 import ../rules/stars { Star, stars_for }
 import ../rules/vehicle { Vehicle }
+import ./eye_chart { Conclusion }
 import ./replay { watch_call }
 import ./units { meters, seconds }
 
@@ -19,6 +20,7 @@ pub view Report() {
     <ul class="guesses">
       for guess in game.play.guesses key guess.vehicle { <li>{explain_guess(guess)}</li> }
     </ul>
+    <Conclusion/>
     <footer>
       if @next is some(next) {
         <button class="primary" autofocus on.click={game.choose(next)}>"Next road"</button>

@@ -1,0 +1,51 @@
+// Whether the player's guesses put small, fast vehicles consistently too far away.
+import json { Json }
+import ./guess { Guess }
+import ./sight { Hedge }
+import ./vehicle { Build }
+
+// A pattern takes at least this many guesses about each build.
+pub const enough_guesses = 5
+
+// An error no larger than this is a fair hit, and leans neither way.
+const slack = 1000
+
+type Measure = Int where -100_000 <= it <= 100_000
+
+// What's remembered of a guess. A positive `error` means that it was too far away.
+pub data Judgment { build: Build, time_hidden: Measure, error: Measure }
+pub Judgment is Json
+
+pub fn judge(guess: Guess, hedge: Hedge) -> Judgment {
+  Judgment {
+    build: guess.vehicle.kind.build,
+    time_hidden: guess.time - hedge.time_hidden(guess.vehicle).from,
+    error: guess.error(),
+  }
+}
+
+pub data Tally { count: Int, farther: Int, nearer: Int, mean_error: Int? }
+
+pub fn tally(judgments: [Judgment], build: Build) -> Tally {
+  errors =
+    judgments.filter(judgment => judgment.build == build).map(judgment => Int(judgment.error))
+  Tally {
+    count: errors.size,
+    farther: errors.count(error => error > slack),
+    nearer: errors.count(error => error < -slack),
+    mean_error: if errors.is_empty() { none } else { errors.sum() / errors.size },
+  }
+}
+
+// "Consistently" means three times in four.
+fn Tally.is_consistent(self, times: Int) -> Bool { 4 * times >= 3 * @count }
+
+pub type Finding = too_few | small_farther | all_farther | small_nearer | no_pattern
+
+pub fn finding(judgments: [Judgment]) -> Finding {
+  (small, large) = (tally(judgments, :small), tally(judgments, :large))
+  if min(small.count, large.count) < enough_guesses { return :too_few }
+  if small.is_consistent(small.nearer) { return :small_nearer }
+  if not small.is_consistent(small.farther) { return :no_pattern }
+  if large.is_consistent(large.farther) { :all_farther } else { :small_farther }
+}

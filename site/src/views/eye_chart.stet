@@ -1,0 +1,102 @@
+// The player's recent guesses, charted by how long each vehicle had been hidden.
+import ../journal
+import ../rules/bias { Finding, Judgment, Tally, enough_guesses, finding, tally }
+import ../rules/span { Span }
+import ../rules/vehicle { Build }
+import ./ribbons { percent_along }
+import ./units { meters }
+
+const times = Span { from: 0, to: 8000 }
+
+live conclusion = finding(journal.judgments)
+
+table answer(found: Finding) -> Str {
+  :too_few       => "It's too soon to say."
+  :small_farther => "Yes, and the large, slow ones don't."
+  :all_farther   => "Yes, but so do the large, slow ones."
+  :small_nearer  => "No, they seem nearer."
+  :no_pattern    => "Not consistently."
+}
+
+const question = "Do small, fast vehicles seem farther away to you?"
+
+pub view Conclusion() {
+  <p class="conclusion muted">
+    "{question} "
+    <button class="link" on.click={Window.scroll_into_view("eye-chart")}>
+      {answer(@conclusion)}
+    </button>
+  </p>
+}
+
+pub view EyeChart() {
+  <section class="note eye-chart" id="eye-chart">
+    <div class="words">
+      <h2>{question}</h2>
+      <p class="answer">
+        <strong>{answer(@conclusion)}</strong>
+        if @conclusion == :too_few { " It takes {enough_guesses} guesses of each sort." }
+      </p>
+      <dl>
+        for build in Build.all {
+          <dt data-build={build.name}>{build.label}</dt>
+          <dd>{describe(tally(journal.judgments, build))}</dd>
+        }
+      </dl>
+      <p class="muted">
+        "Eyes tend to take small for distant. It's one reason why people pull out in front of motorcycles."
+      </p>
+    </div>
+    <Scatter judgments={journal.judgments}/>
+  </section>
+}
+
+fn describe(guesses: Tally) -> Text {
+  mean = guesses.mean_error else return "No guesses yet."
+  average = if mean.abs() < 50 {
+    "spot on"
+  } else {
+    "{meters(mean.abs())} too {if mean > 0 { "far" } else { "near" }}"
+  }
+
+  "{guesses.farther} of {guesses.count} put over 1 m too far away. On average, {average}."
+}
+
+view Scatter(judgments: [Judgment]) {
+  live worst = judgments.map(judgment => judgment.error.abs()).max() else 0
+  live reach = (@worst / 10_000 + 1) * 10_000
+  live errors = Span { from: -@reach, to: @reach }
+
+  <div
+    class="scatter"
+    role="img"
+    aria-label="Each guess's error, against its time behind the hedge"
+  >
+    <span class="side far">"Judged farther away than it was"</span>
+    <span class="side near">"Judged nearer than it was"</span>
+    for error in -@reach..=@reach by @reach / 2 {
+      <span class="error" style.bottom="{percent_along(@errors, error)}%">"{error / 1000} m"</span>
+    }
+    for time in 0..times.to by 2000 {
+      <span class="time" style.left="{percent_along(times, time)}%">
+        "{time / 1000} s" if time == 0 { " hidden" }
+      </span>
+    }
+    for build in Build.all {
+      mean = tally(judgments, build).mean_error else continue
+      <span
+        class="mean"
+        data-build={build.name}
+        style.bottom="{percent_along(@errors, mean)}%"
+      ></span>
+    }
+    for index, judgment in judgments key index {
+      <span
+        class="dot"
+        data-build={judgment.build.name}
+        style.left="{percent_along(times, judgment.time_hidden)}%"
+        style.bottom="{percent_along(@errors, judgment.error)}%"
+      ></span>
+    }
+  </div>
+}
