@@ -4,19 +4,34 @@ import ./road { Lane }
 import ./span { Span }
 import ./vehicle { Vehicle }
 
-// How far back from the ducks' path the lines of sight meet.
+// The lines of sight meet this far down the road from the ducks' path, and this many lanes' widths
+// to the side.
 pub const viewpoint = 80_000
+const slant = 26
 
 // These two are distances in the nearest lane.
 const edge_of_view = 82_000
 const hedge_end = 6500
 
 // Where a line of sight that meets the nearest lane at `distance` meets another lane.
-fn sight_line(distance: Int, lane: Lane) -> Int { distance + (distance + viewpoint) * lane / 26 }
+fn sight_line(distance: Int, lane: Lane) -> Int { distance + (distance + viewpoint) * lane / slant }
 
 pub fn comes_into_view(vehicle: Vehicle) -> Int { vehicle.time_at(view_limit(vehicle.lane)) }
 
 pub fn view_limit(lane: Lane) -> Int { sight_line(edge_of_view, lane) }
+
+// Where the line of sight to a vehicle's nose meets the nearest lane.
+fn bearing(vehicle: Vehicle, time: Int) -> Int {
+  (vehicle.distance_at(time) + viewpoint) * slant / (slant + vehicle.lane) - viewpoint
+}
+
+// A large vehicle can screen a small one that's a lane or two beyond it.
+pub fn screens(screen: Vehicle, vehicle: Vehicle, time: Int) -> Bool {
+  screen.kind.build == :large
+    and vehicle.kind.build == :small
+    and screen.lane < vehicle.lane <= screen.lane + 2
+    and -screen.kind.width <= bearing(vehicle, time) - bearing(screen, time) <= screen.kind.length
+}
 
 // `reach` is how far up the nearest lane it hides.
 pub data Hedge { reach: Int }

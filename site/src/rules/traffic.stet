@@ -6,7 +6,7 @@ import random { Rng }
 import ./brood { Brood, Delay, duckling_count }
 import ./level { Level }
 import ./round { Round, blocked_by, time_limit }
-import ./sight { comes_into_view }
+import ./sight { comes_into_view, screens }
 import ./span { Span }
 import ./vehicle { Kind, Paint, Vehicle }
 
@@ -14,6 +14,7 @@ import ./vehicle { Kind, Paint, Vehicle }
 pub const gathering_time = 4500
 
 const shortest_look = 1500
+const glance = 250
 const following_gap = 9000
 
 // A vehicle has left the picture by the time that its nose is here.
@@ -71,7 +72,7 @@ fn Planner.add_vehicle(edit self, start: Int) {
   for _ in 0..100 {
     var vehicle = @pick_vehicle()
     vehicle.arrival += start - blocked_by(vehicle, @brood).from
-    if @is_seen(vehicle) and @traffic.all(other => keep_apart(vehicle, other)) {
+    if @has_room_for(vehicle) {
       @blocked_until = max(@blocked_until, blocked_by(vehicle, @brood).to)
       @traffic.push(vehicle)
       return
@@ -93,8 +94,20 @@ fn Planner.pick_vehicle(edit self) -> Vehicle {
   }
 }
 
-fn Planner.is_seen(self, vehicle: Vehicle) -> Bool {
-  @level.hedge().time_hidden(vehicle).from >= shortest_look - gathering_time
+fn Planner.has_room_for(self, vehicle: Vehicle) -> Bool {
+  if not @traffic.all(other => keep_apart(vehicle, other)) { return false }
+  traffic = @traffic + [vehicle]
+  traffic.all(one => @time_in_plain_view(one, traffic) >= shortest_look)
+}
+
+fn Planner.time_in_plain_view(self, vehicle: Vehicle, traffic: [Vehicle]) -> Int {
+  first = max(comes_into_view(vehicle), -gathering_time)
+  var total = 0
+  for time in first + glance..=@level.hedge().time_hidden(vehicle).from by glance {
+    if not traffic.any(other => screens(other, vehicle, time)) { total += glance }
+  }
+
+  total
 }
 
 // Speeds are steady, so a gap that's wide enough at both ends of the picture is so in between.
