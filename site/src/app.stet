@@ -1,8 +1,10 @@
 // Ducklings and the Hedge: a game of judging when hidden traffic will arrive.
+import icons { Icon }
 import widgets/dialog
 import widgets/shortcuts { Command }
 import ./game
 import ./journal
+import ./sound
 import ./views/diagram { Diagram }
 import ./views/eye_chart { EyeChart }
 import ./views/prompt { Lookout, Welcome }
@@ -55,6 +57,14 @@ view Page() {
     <header>
       <h1>"Ducklings " <em>"and the"</em> " Hedge"</h1>
       <Roads/>
+      <button
+        class="ghost icon"
+        aria-label="Sound"
+        aria-pressed={sound.is_on}
+        on.click={sound.toggle()}
+      >
+        <Icon name={if sound.is_on { icons.volume_2 } else { icons.volume_x }}/>
+      </button>
     </header>
     <div class="stage" class.over={@phase == :over}>
       <div class="frame">

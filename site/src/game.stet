@@ -1,9 +1,11 @@
 // The round that's being played.
 import router
 import ./journal
+import ./rules/cues { cues_since }
 import ./rules/level { Level }
 import ./rules/play { Play }
 import ./rules/traffic { make_round }
+import ./sound
 
 pub var play = new_play(:dawn)
 
@@ -20,7 +22,10 @@ fn new_play(level: Level) -> Play {
   Play(level, make_round(level, seed))
 }
 
-pub fn start() { @play.start() }
+pub fn start() {
+  sound.wake()
+  @play.start()
+}
 
 pub fn choose(level: Level) {
   @play = new_play(level)
@@ -57,8 +62,14 @@ pub fn replay_call(time: Int) { @replay = @play.rerun(time) }
 pub fn wind_to(time: Int) { @replay = @shown.still_at(time) }
 
 pub fn advance(elapsed: Size) {
-  if @shown.is_running() and edit @replay is some(replay) { replay.advance(elapsed) }
-  if not @play.is_running() { return }
-  @play.advance(elapsed)
-  if @play.phase == :over { journal.record(@play) }
+  if not @shown.is_running() { return }
+  since = @shown.now
+  if edit @replay is some(replay) {
+    replay.advance(elapsed)
+  } else {
+    @play.advance(elapsed)
+    if @play.phase == :over { journal.record(@play) }
+  }
+
+  for cue in cues_since(@shown, since) { sound.play(cue) }
 }
