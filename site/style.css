@@ -20,12 +20,11 @@ h1 em { font-weight: 400; font-size: 0.75em; }
 h2 { font-family: var(--font-heading); font-size: 1.5rem; letter-spacing: -0.01em; }
 h2 small { font: 0.85rem var(--font-sans); color: var(--muted-foreground); }
 
-/* The page narrows in a low window, so that the whole picture shows without scrolling. */
 main {
   display: grid;
   grid-template-columns: minmax(0, 1fr);
   gap: 0.75rem;
-  max-width: clamp(900px, 200dvh - 240px, 1500px);
+  max-width: clamp(900px, 200dvh, 1400px);
   margin: 0 auto;
   padding: 0.75rem 1rem;
   background: none;
@@ -42,12 +41,28 @@ main > footer { text-align: center; }
 
 .note { display: flex; flex-direction: column; gap: 0.5rem; padding: 0.9rem 1.15rem; }
 .note ul { margin: 0; padding: 0; list-style: none; }
-.note footer { display: flex; flex-wrap: wrap; align-items: center; justify-content: start; gap: 0.6rem; margin: auto 0 0; }
-.stage footer button { min-width: 7rem; min-height: 2.6rem; font-size: 1rem; }
+.note footer { display: flex; flex-wrap: wrap; align-items: center; justify-content: start; gap: 0.6rem; margin: auto 0 0; padding-top: 0.2rem; }
+.stage footer button { min-width: 5.8rem; min-height: 2.6rem; font-size: 1rem; }
 [role="timer"] { margin-left: auto; font-variant-numeric: tabular-nums; }
 
-@media (width >= 1000px) {
+/* The prompt lies on the meadow where that leaves the road clear, and otherwise beside the picture or below it. */
+@media (orientation: landscape) {
+  .stage { grid-template-columns: minmax(0, 1fr) 15rem; }
+  .prompt { align-self: start; }
+}
+
+@media (width >= 1200px) and (height >= 730px) {
+  main { max-width: min(200dvh - 240px, 1500px); }
+  .stage { grid-template-columns: minmax(0, 1fr); }
   .prompt { position: absolute; left: 1rem; bottom: 3.2rem; width: 35%; max-width: 28rem; }
+}
+
+/* A phone gets a closer look at the traffic, and then follows the ducks to the pond. */
+@media (width < 700px) and (orientation: portrait) {
+  main { padding-inline: 0.5rem; }
+  .stage:not(.over) canvas { width: 142%; max-width: none; }
+  .stage.crossing canvas { translate: -29.5%; transition: translate 1s 0.8s; }
+  .prompt footer .primary { flex: 1; min-height: 3.4rem; }
 }
 
 @media (width >= 700px) {

@@ -7,7 +7,7 @@ import ./journal
 import ./sound
 import ./views/diagram { Diagram }
 import ./views/eye_chart { EyeChart }
-import ./views/prompt { Lookout, Welcome }
+import ./views/prompt { Lookout, UnderWay, Welcome }
 import ./views/question { Question }
 import ./views/replay { Caption }
 import ./views/report { Report }
@@ -66,7 +66,7 @@ view Page() {
         <Icon name={if sound.is_on { icons.volume_2 } else { icons.volume_x }}/>
       </button>
     </header>
-    <div class="stage" class.over={@phase == :over}>
+    <div class="stage" class.crossing={@phase == :crossing} class.over={@phase == :over}>
       <div class="frame">
         <Picture/>
         <Caption/>
@@ -78,7 +78,7 @@ view Page() {
         :guessing => if game.play.to_place.first() is some(vehicle) {
           <Question key={vehicle} vehicle={vehicle}/>
         }
-        :crossing => {}
+        :crossing => <UnderWay/>
         :over => <Report/>
       }
     </div>

@@ -11,7 +11,7 @@ test "a road keeps its best stars through a reload and a worse round" {
   tab.press("enter")
   finish(tab)
   expect text_of(tab, ".stars .earned span")
-    == "A clean crossing | In the middle half of an opening | A guess within 4 m"
+    == "A clean crossing | In the middle half of an opening | A guess within 4 meters"
   tab.reload()
   wait(1s)
   cross_at(tab, 2500ms)

@@ -7,7 +7,7 @@ const close_guess = 4000
 pub table Star | label: Str {
   clean        | "A clean crossing"
   timing       | "In the middle half of an opening"
-  eye          | "A guess within 4 m"
+  eye          | "A guess within 4 meters"
 }
 
 pub fn stars_for(play: Play) -> List<Star> {

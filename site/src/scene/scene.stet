@@ -3,7 +3,7 @@ import browser
 import ../rules/level { Level }
 import ../rules/play { Play }
 import ../rules/road { lane_width }
-import ./brush { Brush, mix, white }
+import ./brush { Brush, Color, mix, white }
 import ./camera { scene_height, scene_width }
 import ./ducks { paint_duck }
 import ./family { everyone, pose_of }
@@ -25,8 +25,8 @@ pub data Scenery {
 // `pixels` is the width of the canvas that it's for.
 pub fn Scenery.new(level: Level, pixels: Int) -> Scenery {
   (landscape, hedge) = (new_layer(pixels), new_layer(pixels))
-  paint_landscape(brush_for(landscape, level), level)
-  paint_hedge(brush_for(hedge, level), level)
+  paint_landscape(brush_for(landscape, sky_of(level).light), level)
+  paint_hedge(brush_for(hedge, sky_of(level).light), level)
   Scenery { level, pixels, landscape, hedge }
 }
 
@@ -41,12 +41,12 @@ fn set_width(canvas: HTMLCanvasElement, pixels: Int) {
   canvas.height = pixels / 2
 }
 
-fn brush_for(canvas: HTMLCanvasElement, level: Level) -> Brush {
+fn brush_for(canvas: HTMLCanvasElement, light: Color) -> Brush {
   pen = canvas.get_context("2d") else panic("this browser has no 2D canvas")
   scale = F64(canvas.width) / scene_width
   pen.reset_transform()
   pen.scale(scale, scale)
-  Brush { pen, light: sky_of(level).light }
+  Brush { pen, light }
 }
 
 // `clock` keeps the ducks fidgeting while the round's own time stands still.
@@ -58,7 +58,9 @@ pub fn paint_scene(
   clock: Int,
 ) {
   if canvas.width != scenery.pixels { set_width(canvas, scenery.pixels) }
-  brush = brush_for(canvas, play.level)
+
+  // Whatever moves catches more light than the scenery, so that its color can be told at night.
+  brush = brush_for(canvas, mix(sky_of(play.level).light, white, 0.65))
   traffic = sightings(play, clock)
   paint_layer(brush, scenery.landscape, 1)
   paint_ducks(brush, play, clock, lane => lane > play.round.far_lane)
@@ -96,11 +98,9 @@ fn paint_layer(brush: Brush, layer: HTMLCanvasElement, opacity: F64) {
 
 // The grass on either side counts as more lanes here.
 fn paint_ducks(brush: Brush, play: Play, clock: Int, is_wanted: fn(Int) -> Bool) {
-  // They catch more light than the rest, so that they can be counted at night.
-  bright = Brush { ..brush, light: mix(brush.light, white, 0.6) }
   for duck in everyone {
     if is_wanted(play.across(duck).floor_div(lane_width)) {
-      paint_duck(bright, duck, pose_of(play, duck), clock)
+      paint_duck(brush, duck, pose_of(play, duck), clock)
     }
   }
 }

@@ -1,8 +1,7 @@
 .diagram { --room: #9ad6a8; --hidden: #e2e0cf; }
-.scroller { overflow-x: auto; }
 
 /* The margins leave room for the lanes' names, the distances and the label on the call. */
-.plot { position: relative; min-width: 760px; margin: 1.5rem 2.4rem 0 4.4rem; font-size: 0.75rem; }
+.plot { position: relative; margin: 1.5rem 2.4rem 0 4.4rem; font-size: 0.75rem; }
 .plot span { position: absolute; white-space: nowrap; pointer-events: none; }
 
 h3 {
@@ -19,20 +18,19 @@ h3 {
 
 .opening {
   position: absolute;
-  display: grid;
-  place-content: center;
+  min-width: 2px;
   height: 100%;
   min-height: 0;
   padding: 0;
-  overflow: hidden;
   border-radius: 4px;
   background: var(--safe);
-  color: white;
+  color: var(--primary);
   font-size: 0.72rem;
   font-weight: 600;
   white-space: nowrap;
 }
 
+.plot .opening span { top: 0; left: 100%; padding: 0 4px; line-height: 26px; pointer-events: auto; }
 .opening:hover { background: var(--primary); }
 
 .strip { position: relative; height: max(72px, 180px / var(--lanes)); margin-top: 18px; }
@@ -65,3 +63,9 @@ polygon { stroke: #0007; }
 
 .call { position: absolute; top: -4px; bottom: 2.8rem; width: 2px; margin-left: -1px; background: var(--foreground); pointer-events: none; }
 .call span { bottom: 100%; translate: -50%; font-weight: 600; }
+
+@media (width < 700px) {
+  .plot { margin-inline: 0.6rem 1.4rem; font-size: 0.68rem; }
+  h3 { margin-right: 2px; writing-mode: vertical-rl; rotate: 180deg; font-size: 0.7rem; }
+  .kind { display: none; }
+}

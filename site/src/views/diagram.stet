@@ -16,22 +16,20 @@ pub view Diagram() {
       <h2>"Time against distance"</h2>
       <Legend/>
     </header>
-    <div class="scroller">
-      <div class="plot" style.--lanes={@play.round.far_lane + 1}>
-        <Openings play={@play}/>
-        for lane in reverse 0..=@play.round.far_lane { <Strip play={@play} lane={lane}/> }
-        <div class="axis" aria-hidden="true">
-          for time in 0..=time_limit by 5000 {
-            <span style.left="{percent_along(times, time)}%">"{time / 1000} s"</span>
-          }
-        </div>
-        <Scrubber/>
-        if @play.crossing is some(crossing) {
-          <div class="call" style.left="{percent_along(times, crossing.call)}%">
-            <span>"Your call, {seconds(crossing.call)}"</span>
-          </div>
+    <div class="plot" style.--lanes={@play.round.far_lane + 1}>
+      <Openings play={@play}/>
+      for lane in reverse 0..=@play.round.far_lane { <Strip play={@play} lane={lane}/> }
+      <div class="axis" aria-hidden="true">
+        for time in 0..=time_limit by 5000 {
+          <span style.left="{percent_along(times, time)}%">"{time / 1000} s"</span>
         }
       </div>
+      <Scrubber/>
+      if @play.crossing is some(crossing) {
+        <div class="call" style.left="{percent_along(times, crossing.call)}%">
+          <span>"Your call, {seconds(crossing.call)}"</span>
+        </div>
+      }
     </div>
     <p class="muted">
       "Each ribbon is a vehicle coming down to the ducks' path. A steeper one is faster, and a "
@@ -62,7 +60,7 @@ view Openings(play: Play) {
         style.left="{percent_along(times, opening.from)}%"
         style.width="{percent_along(times, times.from + opening.length())}%"
       >
-        {seconds(opening.length())}
+        <span>{seconds(opening.length())}</span>
       </button>
     }
   </div>

@@ -31,12 +31,13 @@ pub view Lookout() {
       }
     </p>
     <footer>
-      // A click comes only when the button is let go, which could be too late.
+      // A click comes only when the button is let go, which could be too late. The rest of the
+      // press is prevented, or it would take the focus from the question that follows.
       <button
         class="primary"
         disabled={not @can_call}
         autofocus={@can_call}
-        on.pointerdown={if event.button == 0 { game.call() }}
+        on.pointerdown.prevent={if event.button == 0 { game.call() }}
         on.click={game.call()}
       >
         "Go!"
@@ -45,5 +46,12 @@ pub view Lookout() {
         <span role="timer">"{game.play.seconds_left()} s left"</span>
       }
     </footer>
+  </section>
+}
+
+pub view UnderWay() {
+  <section class="note prompt">
+    <h2>"Come along, everyone"</h2>
+    <p>"Now you can see through the hedge."</p>
   </section>
 }

@@ -9,7 +9,7 @@ pub view Question(vehicle: Vehicle) {
 
   <section class="note prompt">
     <h2>"Where's the {vehicle.name()} now?"</h2>
-    <p>"Time is frozen. Drag it along the hedge, or use the arrow keys."</p>
+    <p>"Time is frozen. Drag it, or use the arrow keys."</p>
     // The slider counts down toward the ducks, so that it runs the same way as the road.
     <input
       type="range"

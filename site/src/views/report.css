@@ -25,3 +25,7 @@
   from { scale: 0; rotate: -120deg; }
   70% { scale: 1.4; }
 }
+
+@media (width < 1000px) {
+  .stars li { flex-direction: column; gap: 0; padding-inline: 0.3rem; text-align: center; }
+}
