@@ -43,3 +43,11 @@ test "the call, the brood, the guess and the braking are where they happened" {
   expect tab.count(css("[data-paint=pink] .braked")) == 1
     and tab.count(css("[data-lane='1'] .braked")) == 0
 }
+
+test "a brood that was held back is drawn from when the van had passed" {
+  tab = open_game()
+  watch(tab, 7s)
+  tab.press("space")
+  finish(tab)
+  expect tab.attribute(css("[data-lane='0'] .brood"), "x") == "7.712"
+}

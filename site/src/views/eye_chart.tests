@@ -36,6 +36,7 @@ test "a guess is counted once, and plotted by its time and its error" {
   (chart, dot) = (tab.bounding_box(css(".scatter")), tab.bounding_box(css(".dot")))
   expect (8.0 * (dot.x + dot.width / 2.0 - chart.x) / chart.width).round_to(1) == 0.7
   expect (10.0 - 20.0 * (dot.y + dot.height / 2.0 - chart.y) / chart.height).round_to(1) == 5.8
+  expect tab.bounding_box(css(".mean")).overlaps(dot)
 }
 
 test "a habit shows once there are enough guesses, and starting afresh forgets it" {

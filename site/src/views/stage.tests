@@ -36,3 +36,11 @@ test "after a late call, the van stands at the line while a duckling passes" {
   expect puddle.r > 220 and puddle.g > 190 and puddle.b < 180
   expect shows_van(tab, 2.0)
 }
+
+test "the hedge is tall enough to hide a truck in the far lane" {
+  tab = open_game()
+  for distance in 15..=45 by 5 {
+    color = color_at(tab, project(F64(distance), 5.6, up: 3.1))
+    expect color.r < 140 and color.g > color.r + 20
+  }
+}
