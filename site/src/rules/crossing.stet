@@ -42,7 +42,12 @@ pub fn Crossing.across(self, duck: Duck, time: Int) -> Int {
 // When the last duckling steps off the road.
 pub fn Crossing.finish(self) -> Int { @round.brood.time_in(@round.far_lane, @departure).to }
 
-pub fn Crossing.alarms(self, vehicle: Vehicle) -> Bool {
+// Whether a vehicle would have met the brood, had it set off at the call or when it really did.
+fn Crossing.alarms(self, vehicle: Vehicle) -> Bool {
+  spec as_called = @round.brood.time_in(vehicle.lane, @call)
+  spec as_walked = @round.brood.time_in(vehicle.lane, @departure)
+  claim result == (vehicle.passing().overlaps(as_called) or vehicle.passing().overlaps(as_walked))
+
   blocked = blocked_by(vehicle, @round.brood)
   blocked.has(@call) or blocked.has(@departure)
 }
