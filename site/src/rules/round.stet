@@ -14,6 +14,8 @@ pub type Opening = Span where 0 <= it.from and it.from + shortest_opening <= it.
 
 // The departures that would have the brood in this vehicle's lane while it's over their path.
 pub fn blocked_by(vehicle: Vehicle, brood: Brood) -> Span {
+  claim result.from < result.to
+
   (passing, in_lane) = (vehicle.passing(), brood.time_in(vehicle.lane))
   Span { from: passing.from - in_lane.to + 1, to: passing.to - in_lane.from }
 }
@@ -59,8 +61,19 @@ pub fn Round.openings(self) -> List<Span> {
     (any opening in result { opening.has(time) }) == (0 <= time < time_limit and @is_safe(time))
   }
 
+  // Each is listed once, in one piece, and one of them is long enough to be taken on purpose.
+  claim span.are_apart_and_in_order(result)
+  claim every opening in result { opening.from == 0 or not @is_safe(opening.from - 1) }
+  claim every opening in result { opening.to == time_limit or not @is_safe(opening.to) }
+  claim any opening in result { opening.length() >= shortest_opening }
+
   var openings: List<Span> = [Span { from: 0, to: time_limit }]
   for vehicle in @traffic {
+    invariant every opening in openings { 0 <= opening.from and opening.to <= time_limit }
+    invariant any opening in openings {
+      opening.from <= @promised.from and @promised.to <= opening.to
+    }
+
     openings = span.without(openings, blocked_by(vehicle, @brood))
   }
 

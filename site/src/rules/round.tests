@@ -1,4 +1,4 @@
-import ./samples { bus, family, sample_round, scooter }
+import ./samples { bus, family, sample_round, scooter, van }
 
 test "the openings are what every lane leaves free" {
   expect sample_round().openings() == [
@@ -7,6 +7,11 @@ test "the openings are what every lane leaves free" {
     Span { from: 11_480, to: 11_891 },
     Span { from: 15_000, to: 30_000 },
   ]
+}
+
+test "the openings are the same if the traffic is out of order, or has a vehicle twice" {
+  round = Round(1, family, [van, bus, scooter, bus], Span { from: 7000, to: 8000 })
+  expect round.openings() == sample_round().openings()
 }
 
 test "an opening is exact to the millisecond" {
