@@ -2,17 +2,19 @@
 //
 // A driver who can stop short of the ducks does so. One who can't is let past by the mother, who
 // holds the brood back, and stops beyond their path. Nobody drives on until the round is over.
+import ./braking { braked, braking_distance, braking_loses_ground, braking_only_slows }
 import ./brood { Duck }
 import ./road { lane_width, path_reach }
 import ./round { Round, blocked_by }
+import ./span { Span }
 import ./vehicle { Vehicle }
 
-pub const braking_distance = 4000
 const stop_line = 2000
 const queue_gap = 1200
 
 pub type Crossing { pub readonly round: Round, pub readonly call: Int, pub readonly departure: Int }
-  claim @departure >= @call
+  // The mother never holds the brood back for long.
+  claim @call <= @departure <= @call + 3000
   claim every vehicle in @round.traffic {
     can_stop(vehicle, @call) or blocked_by(vehicle, @round.brood).to <= @departure
   }
@@ -23,6 +25,8 @@ fn can_stop(vehicle: Vehicle, time: Int) -> Bool {
 }
 
 pub fn Crossing.new(round: Round, call: Int) -> Crossing {
+  claim result.round == round and result.call == call
+
   var departure = call
   for vehicle in round.traffic {
     if not can_stop(vehicle, call) {
@@ -94,20 +98,6 @@ pub fn Crossing.distance(self, vehicle: Vehicle, time: Int) -> Int {
   braked(unbraked, stop)
 }
 
-// Slowing evenly to a halt takes as long as it would to go twice as far at full speed.
-fn braked(unbraked: Int, stop: Int) -> Int {
-  claim result >= stop
-  claim if unbraked >= stop + braking_distance {
-    result == unbraked
-  } else {
-    result <= stop + braking_distance
-  }
-
-  if unbraked >= stop + braking_distance { return unbraked }
-  left = max(0, unbraked - stop + braking_distance)
-  stop + left * left / (4 * braking_distance)
-}
-
 // Whenever the player calls, no part of a vehicle is over the path while a duck is in its lane.
 pub proof fn nobody_is_hurt(crossing: Crossing, vehicle: Vehicle, duck: Duck, time: Int) {
   require crossing.round.traffic.has(vehicle)
@@ -139,4 +129,55 @@ pub proof fn bad_calls_end_in_brakes(crossing: Crossing, vehicle: Vehicle) {
   spec brakes = crossing.stop_of(vehicle) is not none
   claim if blocked_by(vehicle, crossing.round.brood).has(crossing.call) { brakes }
   claim if crossing.is_clean() { not brakes }
+}
+
+// A vehicle that would have met the brood has begun to brake before the last duckling is off the
+// road, and is standing at its stop a second after that.
+pub proof fn alarmed_vehicles_come_to_rest(crossing: Crossing, vehicle: Vehicle, time: Int) {
+  require crossing.round.traffic.has(vehicle) and crossing.alarms(vehicle)
+
+  claim crossing.brakes_at(vehicle) is some(screech)
+    and crossing.call <= screech < crossing.finish()
+  claim if time >= crossing.finish() + 1000 {
+    crossing.distance(vehicle, time) == crossing.stop_of(vehicle)
+  }
+}
+
+// Whoever brakes keeps its speed until the screech, never overshoots its stop, and stands there
+// from a second and a half later.
+pub proof fn brakes_end_at_the_stop(crossing: Crossing, vehicle: Vehicle, time: Int) {
+  spec nose = crossing.distance(vehicle, time)
+  claim if crossing.stop_of(vehicle) is some(stop) {
+    crossing.brakes_at(vehicle) is some(screech)
+      and nose >= stop
+      and (time >= screech or nose == vehicle.distance_at(time))
+      and (time < screech + 1500 or nose == stop)
+  }
+}
+
+// No vehicle ever reverses, or covers more ground than it would have at its own speed.
+pub proof fn nobody_reverses(crossing: Crossing, vehicle: Vehicle, from: Int, to: Int) {
+  require from <= to
+
+  spec covered = crossing.distance(vehicle, from) - crossing.distance(vehicle, to)
+  claim 0 <= covered <= vehicle.speed * (to - from)
+
+  if crossing.stop_of(vehicle) is some(stop) {
+    prove vehicle.distance_at(from) - vehicle.distance_at(to) == vehicle.speed * (to - from)
+    braking_loses_ground(vehicle.distance_at(from), vehicle.distance_at(to), stop)
+  }
+}
+
+// No vehicle covers more ground in a later stretch of time than in an earlier one that's as long,
+// but for a millimeter of rounding.
+pub proof fn nobody_speeds_up(crossing: Crossing, vehicle: Vehicle, earlier: Span, later: Span) {
+  require earlier.from <= later.from and 0 <= earlier.to - earlier.from == later.to - later.from
+
+  claim crossing.distance(vehicle, later.from) - crossing.distance(vehicle, later.to)
+    <= crossing.distance(vehicle, earlier.from) - crossing.distance(vehicle, earlier.to) + 1
+
+  spec first = Span { from: vehicle.distance_at(earlier.to), to: vehicle.distance_at(earlier.from) }
+  spec second = Span { from: vehicle.distance_at(later.to), to: vehicle.distance_at(later.from) }
+  prove second.to <= first.to and 0 <= first.to - first.from == second.to - second.from
+  if crossing.stop_of(vehicle) is some(stop) { braking_only_slows(first, second, stop) }
 }

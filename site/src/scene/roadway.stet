@@ -1,5 +1,5 @@
 // Everything that's on the road, and the marks that a bad call leaves there.
-import ../rules/crossing { braking_distance }
+import ../rules/braking { braking_distance }
 import ../rules/play { Play }
 import ../rules/road { lane_middle }
 import ../rules/vehicle { Kind, Paint, Vehicle }
