@@ -79,7 +79,7 @@ view Page() {
           <Question key={vehicle} vehicle={vehicle}/>
         }
         :crossing => <UnderWay/>
-        :over => <Report/>
+        :over | :still => <Report/>
       }
     </div>
     if @phase == :over {

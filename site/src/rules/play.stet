@@ -1,9 +1,10 @@
 // One go at a road, from the first look at it until everyone is in the pond.
-import ./brood { Duck, Place, RollCall }
-import ./crossing { Crossing }
+import ./brood { Duck, Place, RollCall, duckling_count }
+import ./crossing { Crossing, alarmed_vehicles_come_to_rest, nobody_is_hurt, speeds_are_steady }
 import ./guess { Guess, vehicles_to_place }
 import ./level { Level }
-import ./round { Round, time_limit }
+import ./road { lane_width, path_reach }
+import ./round { Round, blocked_by, time_limit }
 import ./traffic { gathering_time }
 import ./vehicle { Vehicle }
 
@@ -15,7 +16,8 @@ const reveal_time = 1250
 
 const run_up = 2500
 
-pub type Phase = ready | watching | guessing | crossing | over
+// A still is one moment of a round that has been wound back.
+pub type Phase = ready | watching | guessing | crossing | over | still
 
 pub type Play {
   pub readonly level: Level,
@@ -25,8 +27,20 @@ pub type Play {
   pub readonly crossing: Crossing? = none,
   pub readonly to_place: List<Vehicle> = [],
   pub readonly guesses: List<Guess> = [],
-  pause: Int = 0,
+  pause: Size = 0,
 }
+  // The call was made in time, and about this round's traffic.
+  claim if @crossing is some(crossing) {
+    crossing.round == @round and 0 <= crossing.call < time_limit
+  }
+  claim match @phase {
+    :ready | :watching => @crossing is none and @now < time_limit and @pause == 0
+    :guessing => @crossing?.call == @now
+    :crossing => @crossing is not none and @now < @end()
+    :over => @now == @end()
+    :still => @now <= @end()
+  }
+  claim @to_place.is_empty() == (@phase != :guessing)
 
 pub fn Play.new(level: Level, round: Round) -> Play { Play { level, round } }
 
@@ -40,6 +54,10 @@ pub fn Play.call(edit self) {
   // A second press can't change a call.
   claim if old @phase != :watching { identical(self, old self) }
 
+  // The first is taken at the moment that it's made.
+  claim if old @phase == :watching and @now >= 0 { @crossing?.call == @now }
+  claim @round == old @round and @now == old @now
+
   if not @can_call() { return }
   @crossing = Crossing(@round, @now)
   @to_place = vehicles_to_place(@round.traffic, @level.hedge(), @now)
@@ -49,7 +67,7 @@ pub fn Play.call(edit self) {
 // Places the vehicle that's being asked about, or passes over it if `distance` is none.
 pub fn Play.answer(edit self, distance: Int?) {
   // No answer changes what happens on the road.
-  claim @crossing == old @crossing and @now == old @now
+  claim @round == old @round and @crossing == old @crossing and @now == old @now
 
   if @to_place.is_empty() { return }
   vehicle = @to_place.remove(0)
@@ -69,11 +87,17 @@ pub fn Play.end(self) -> Int {
 pub fn Play.is_running(self) -> Bool { @phase is :watching | :crossing }
 
 pub fn Play.advance(edit self, elapsed: Size) {
+  claim @round == old @round and @crossing == old @crossing
+
+  // While the player watches, the round keeps the clock's pace. It never runs back or ahead.
+  claim if old @phase == :watching { @now == min(old @now + elapsed, time_limit) }
+  claim old @now <= @now <= old @now + elapsed
+
   if not @is_running() { return }
-  paused = min(elapsed, @pause)
+  (paused, end) = (min(elapsed, @pause), @end())
   @pause -= paused
-  @now = min(@now + elapsed - paused, @end())
-  if @now == @end() { @phase = :over }
+  @now = min(@now + elapsed - paused, end)
+  if @now == end { @phase = :over }
 }
 
 pub fn Play.distance(self, vehicle: Vehicle) -> Int {
@@ -100,11 +124,75 @@ pub fn Play.seconds_left(self) -> Int { (time_limit - @now.clamp(0, time_limit))
 
 // The round as it stood at another moment.
 pub fn Play.still_at(self, time: Int) -> Play {
-  Play { ..self, phase: :over, now: min(max(time, -gathering_time), @end()) }
+  claim result.round == @round and result.crossing == @crossing
+  claim if -gathering_time <= time <= @end() { result.now == time }
+
+  Play { ..self, phase: :still, now: min(max(time, -gathering_time), @end()), to_place: [] }
 }
 
 // The round running again from a little before `call`, as it would have gone with that call.
 pub fn Play.rerun(self, call: Int) -> Play {
+  require 0 <= call < time_limit
+
+  claim result.round == @round and result.crossing?.call == call
+
   guesses = @guesses.filter(guess => guess.time == call)
-  Play { ..self, phase: :crossing, now: call - run_up, crossing: Crossing(@round, call), guesses }
+  crossing = Crossing(@round, call)
+  Play { ..self, phase: :crossing, now: call - run_up, crossing, to_place: [], guesses }
+}
+
+// The rest of this file is about what the page draws from, so it covers replays and stills too.
+
+// No part of a vehicle is over the path while a duck is in its lane.
+pub proof fn nobody_is_shown_hurt(play: Play, vehicle: Vehicle, duck: Duck) {
+  require play.round.traffic.has(vehicle)
+
+  spec nose = play.distance(vehicle)
+  claim if 0 <= play.across(duck) - vehicle.lane * lane_width < lane_width {
+    nose > path_reach or nose + vehicle.kind.length <= -path_reach
+  }
+
+  if play.crossing is some(crossing) { nobody_is_hurt(crossing, vehicle, duck, play.now) }
+}
+
+// A play shows its crossing's vehicles and ducks, so all that's proved of their movement holds
+// here. Until there's a bad call, every vehicle is where its own speed puts it.
+pub proof fn a_play_shows_its_crossing(play: Play, vehicle: Vehicle, duck: Duck) {
+  require play.round.traffic.has(vehicle)
+
+  claim if play.crossing is some(crossing) {
+    play.distance(vehicle) == crossing.distance(vehicle, play.now)
+      and play.across(duck) == crossing.across(duck, play.now)
+  }
+
+  claim play.distance(vehicle) == vehicle.speed * (vehicle.arrival - play.now)
+    or (play.crossing is some(crossing)
+      and crossing.call < play.now
+      and not play.round.is_safe(crossing.call))
+
+  if play.crossing is some(crossing) { speeds_are_steady(crossing, vehicle, play.now) }
+}
+
+// When a round ends, everyone is past the far curb, or else nobody called and everyone is waiting.
+pub proof fn nobody_is_left_on_the_road(play: Play, duck: Duck) {
+  require play.phase == :over
+
+  claim if play.crossing is none {
+    play.across(duck) < 0 and play.roll_call().waiting == duckling_count
+  } else {
+    play.across(duck) >= (play.round.far_lane + 1) * lane_width
+      and play.roll_call().across == duckling_count
+  }
+}
+
+// When a round ends, each vehicle that made the call a bad one has screeched, and is at its stop.
+pub proof fn culprits_have_stopped(play: Play, crossing: Crossing, vehicle: Vehicle) {
+  require play.phase == :over and play.crossing == crossing
+  require play.round.traffic.has(vehicle)
+    and blocked_by(vehicle, play.round.brood).has(crossing.call)
+
+  claim crossing.brakes_at(vehicle) is some(screech) and screech < play.now
+  claim play.distance(vehicle) == crossing.stop_of(vehicle)
+
+  alarmed_vehicles_come_to_rest(crossing, vehicle, play.now)
 }

@@ -54,3 +54,21 @@ test "nobody is asked about a vehicle that's in view, or has only just gone in" 
   play.call()
   expect play.to_place.count(vehicle => vehicle == scooter) == asked
 }
+
+test "a still stays within the round, doesn't run, and isn't taken for its end" {
+  play = watch_until(31_000).rerun(7000)
+  expect [-99_000, 8700, 99_000].map(time => play.still_at(time).now) == [-4500, 8700, 12_160]
+  var still = play.still_at(8700)
+  still.advance(1000)
+  expect still.phase == :still and still.now == 8700 and still.roll_call().on_road == 4
+}
+
+test "after a guess, time stays frozen while the truth is shown, and then runs on" {
+  var play = watch_until(8000)
+  play.call()
+  play.answer(30_000)
+  play.advance(1000)
+  expect play.now == 8000
+  play.advance(1000)
+  expect play.now == 8750
+}

@@ -87,7 +87,7 @@ pub fn paint_scene(
 
 // Once the call can't be taken back, the hedge thins to show what was behind it.
 fn hedge_opacity(play: Play) -> F64 {
-  if play.phase is :crossing | :over { 0.22 } else { 1.0 }
+  if play.phase is :crossing | :over | :still { 0.22 } else { 1.0 }
 }
 
 fn paint_layer(brush: Brush, layer: HTMLCanvasElement, opacity: F64) {
