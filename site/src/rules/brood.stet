@@ -56,6 +56,9 @@ pub proof fn time_in_covers_every_duck(brood: Brood, duck: Duck, lane: Lane, ela
 pub type Place = waiting | on_road | across
 
 pub fn Brood.place(self, duck: Duck, far_lane: Lane, elapsed: Int) -> Place {
+  claim (result == :waiting) == (@across(duck, elapsed) < 0)
+  claim (result == :across) == (@across(duck, elapsed) >= (far_lane + 1) * lane_width)
+
   across = @across(duck, elapsed)
   if across < 0 { return :waiting }
   if across < (far_lane + 1) * lane_width { :on_road } else { :across }
@@ -68,6 +71,12 @@ pub fn Brood.roll_call(self, far_lane: Lane, elapsed: Int) -> RollCall {
   claim result.waiting + result.on_road + result.across == duckling_count
   claim if elapsed <= 0 { result.waiting == duckling_count }
   claim if elapsed >= @time_in(far_lane).to { result.across == duckling_count }
+
+  // Each is counted where it is. They keep their order, so the first are across and the last wait.
+  claim every duck in 1..=duckling_count {
+    (duck <= result.across) == (@place(duck, far_lane, elapsed) == :across)
+      and (duck > duckling_count - result.waiting) == (@place(duck, far_lane, elapsed) == :waiting)
+  }
 
   places = ducklings.map(duck => @place(duck, far_lane, elapsed))
   RollCall {

@@ -37,6 +37,16 @@ pub type Round {
 // This is the only way to make a round. It leaves out any vehicle that would spoil the promised
 // opening, so whatever proposes the traffic needs no proof of its own.
 pub fn Round.new(far_lane: Lane, brood: Brood, proposed: [Vehicle], promised: Opening) -> Round {
+  claim result.far_lane == far_lane and result.brood == brood
+
+  // An empty road would keep every other rule, so no more is left out than has to be.
+  claim every vehicle in result.traffic { proposed.has(vehicle) }
+  claim every vehicle in proposed {
+    result.traffic.has(vehicle)
+      or vehicle.lane > far_lane
+      or blocked_by(vehicle, brood).overlaps(promised)
+  }
+
   traffic = proposed.filter(
     vehicle => vehicle.lane <= far_lane and not blocked_by(vehicle, brood).overlaps(promised)
   )
