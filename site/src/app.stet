@@ -15,6 +15,9 @@ import ./views/roads { Roads }
 import ./views/roll_call { RollCall }
 import ./views/stage { Picture }
 
+// No handler forgets the player's stars and guesses without asking first.
+claim before journal.forget() { dialog.confirm returned true }
+
 type Shortcut = go | skip
 
 // At other times, Space presses the main button, which has the focus.
