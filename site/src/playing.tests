@@ -7,12 +7,21 @@
 //   pink van            near lane    8 m/s   due at 6,812
 //   orange mini         far lane    10 m/s   due at 8,819
 //   purple sports car   near lane   12 m/s   due at 9,500
-import test_tabs { BrowserTab, becomes_true, css, open_blank_tab, wait }
+import test_tabs { BrowserTab, TestColor, becomes_true, css, open_blank_tab, wait }
+import ./rules/level { Level }
+import ./scene/camera { Point, scene_width }
 
 pub fn open_game() -> BrowserTab {
   tab = open_blank_tab()
   tab.set_frame_rate(4)
   tab.visit("/?seed=1")
+  wait(1s)
+  tab
+}
+
+pub fn open_road(level: Level) -> BrowserTab {
+  tab = open_game()
+  tab.click("{level.hour}, 0 stars")
   wait(1s)
   tab
 }
@@ -39,3 +48,8 @@ pub fn cross_at(tab: BrowserTab, time: Duration) {
 }
 
 pub fn text_of(tab: BrowserTab, selector: Str) -> Text { tab.texts(css(selector)).join(" | ") }
+
+pub fn color_at(tab: BrowserTab, point: Point) -> TestColor {
+  scale = tab.bounding_box(css("canvas")).width / scene_width
+  tab.color_at(css("canvas"), point.0 * scale, point.1 * scale)
+}

@@ -23,26 +23,29 @@ pub fn paint_remarks(brush: Brush, play: Play, sightings: [Sighting]) {
     paint_bubble(brush, (leader.place.0, leader.place.1 - 54.0), "…five, six!")
   }
 
+  // This one leans away from the file, or it would hide the ducklings in front.
   if crossing.departure < play.now < crossing.departure + 1500 {
     paint_bubble(
       brush,
       (straggler.place.0 - 10.0, straggler.place.1 - 32.0),
       "Wait for me!",
       size: 0.75,
+      lean: -1.0,
     )
   }
 }
 
-// A speech bubble whose tail ends at `tip`.
-pub fn paint_bubble(brush: Brush, tip: Point, words: Str, color: Color = white, size: F64 = 1.0) {
+// A speech bubble whose tail ends at `tip`. A `lean` of -1 puts all its words to the left of that.
+pub fn paint_bubble(brush: Brush, tip: Point, words: Str, color: Color = white, size: F64 = 1.0, lean: F64 = 0.0) {
   pen = brush.pen
   pen.font = "bold 19px ui-rounded, system-ui, sans-serif"
   pen.text_align = :center
   reach = pen.measure_text(words).width / 2.0
+  middle = lean * reach
   brush.placed((min(tip.0, scene_width - reach - 18.0), tip.1), size, 0, () => {
     brush.polygon([(0, 0), (-7, -10), (7, -10)], color)
-    brush.line([(3.0 - reach, -24), (reach - 3.0, -24)], 32, color)
+    brush.line([(middle + 3.0 - reach, -24), (middle + reach - 3.0, -24)], 32, color)
     pen.fill_style = brush.style(ink)
-    pen.fill_text(words, 0, -17)
+    pen.fill_text(words, middle, -17)
   })
 }

@@ -1,13 +1,8 @@
-import test_tabs { BrowserTab, TestColor, css, wait }
-import ../playing { open_game, skip_questions, watch }
-import ../scene/camera { Point, project, scene_width }
+import test_tabs { BrowserTab, wait }
+import ../playing { color_at, open_game, skip_questions, watch }
+import ../scene/camera { project }
 
 with test_tabs
-
-fn color_at(tab: BrowserTab, point: Point) -> TestColor {
-  scale = tab.bounding_box(css("canvas")).width / scene_width
-  tab.color_at(css("canvas"), point.0 * scale, point.1 * scale)
-}
 
 // Looks for the roof of the pink van, if its nose were this many meters up the road.
 fn shows_van(tab: BrowserTab, distance: F64) -> Bool {
