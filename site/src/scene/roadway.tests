@@ -1,4 +1,6 @@
 import ../rules/level { Level }
+import ../rules/round { time_limit }
+import ../rules/sight { view_limit }
 import ../rules/traffic { make_round }
 import ./camera { Point, height_at }
 
@@ -22,5 +24,26 @@ test "no small vehicle gets to the hedge unseen behind a large one" (level: Leve
     }
 
     expect seen_for >= 1000
+  }
+}
+
+test "each vehicle in the picture is drawn once, where the rules put it" (
+  level: Level,
+  seed: u32,
+  moment: u16,
+) {
+  var play = Play(level, make_round(level, seed)).rerun(Int(moment) * 7919 % time_limit)
+  while play.phase != :over {
+    play.advance(500)
+    drawn = sightings(play, 0)
+    for vehicle in play.round.traffic {
+      // The picture's right edge meets the road less than 18 m past the path.
+      nose = play.distance(vehicle)
+      if nose + vehicle.kind.length < -18_000 or nose > view_limit(vehicle.lane) { continue }
+      screech = play.crossing?.brakes_at(vehicle)
+      has_braked = screech is some(time) and time <= play.now
+      found = drawn.filter(seen => seen.vehicle == vehicle)
+      expect found.map(seen => (seen.distance, seen.skid is not none)) == [(nose, has_braked)]
+    }
   }
 }
