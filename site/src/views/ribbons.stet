@@ -3,7 +3,8 @@ import ../rules/play { Play }
 import ../rules/span { Span }
 import ../rules/vehicle { Vehicle }
 
-pub const times = Span { from: -4500, to: 37_500 }
+// The longest round is at night, when a call at the last moment is held back for a bus.
+pub const times = Span { from: -4500, to: 39_500 }
 pub const distances = Span { from: -12_000, to: 88_000 }
 
 pub fn x_of(time: Int) -> F64 { F64(time) / 1000.0 }
