@@ -31,6 +31,7 @@ pub proof fn braking_only_slows(far: Span, near: Span, stop: Int) {
   claim braked(near.to, stop) - braked(near.from, stop)
     <= braked(far.to, stop) - braked(far.from, stop) + 1
 
+  // All four ends lie on an exact curve, rounded down.
   braked_rounds_down(far.from, stop)
   braked_rounds_down(far.to, stop)
   braked_rounds_down(near.from, stop)
@@ -56,8 +57,5 @@ proof fn exact_braking_only_slows(far: Int, near: Int, length: Int) {
   claim exactly_left(near + length) - exactly_left(near)
     <= exactly_left(far + length) - exactly_left(far)
 
-  if length > 0 {
-    exact_braking_only_slows(far + 1, near + 1, length - 1)
-    prove exactly_left(near + 1) - exactly_left(near) <= exactly_left(far + 1) - exactly_left(far)
-  }
+  if length > 0 { exact_braking_only_slows(far + 1, near + 1, length - 1) }
 }

@@ -163,7 +163,6 @@ pub proof fn nobody_reverses(crossing: Crossing, vehicle: Vehicle, from: Int, to
   claim 0 <= covered <= vehicle.speed * (to - from)
 
   if crossing.stop_of(vehicle) is some(stop) {
-    prove vehicle.distance_at(from) - vehicle.distance_at(to) == vehicle.speed * (to - from)
     braking_loses_ground(vehicle.distance_at(from), vehicle.distance_at(to), stop)
   }
 }
@@ -178,6 +177,5 @@ pub proof fn nobody_speeds_up(crossing: Crossing, vehicle: Vehicle, earlier: Spa
 
   spec first = Span { from: vehicle.distance_at(earlier.to), to: vehicle.distance_at(earlier.from) }
   spec second = Span { from: vehicle.distance_at(later.to), to: vehicle.distance_at(later.from) }
-  prove second.to <= first.to and 0 <= first.to - first.from == second.to - second.from
   if crossing.stop_of(vehicle) is some(stop) { braking_only_slows(first, second, stop) }
 }

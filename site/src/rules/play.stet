@@ -1,6 +1,6 @@
 // One go at a road, from the first look at it until everyone is in the pond.
 import ./brood { Duck, Place, RollCall, duckling_count }
-import ./crossing { Crossing, alarmed_vehicles_come_to_rest, nobody_is_hurt, speeds_are_steady }
+import ./crossing { Crossing, alarmed_vehicles_come_to_rest }
 import ./guess { Guess, vehicles_to_place }
 import ./level { Level }
 import ./road { lane_width, path_reach }
@@ -151,8 +151,6 @@ pub proof fn nobody_is_shown_hurt(play: Play, vehicle: Vehicle, duck: Duck) {
   claim if 0 <= play.across(duck) - vehicle.lane * lane_width < lane_width {
     nose > path_reach or nose + vehicle.kind.length <= -path_reach
   }
-
-  if play.crossing is some(crossing) { nobody_is_hurt(crossing, vehicle, duck, play.now) }
 }
 
 // A play shows its crossing's vehicles and ducks, so all that's proved of their movement holds
@@ -169,8 +167,6 @@ pub proof fn a_play_shows_its_crossing(play: Play, vehicle: Vehicle, duck: Duck)
     or (play.crossing is some(crossing)
       and crossing.call < play.now
       and not play.round.is_safe(crossing.call))
-
-  if play.crossing is some(crossing) { speeds_are_steady(crossing, vehicle, play.now) }
 }
 
 // When a round ends, everyone is past the far curb, or else nobody called and everyone is waiting.

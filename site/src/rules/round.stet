@@ -62,6 +62,7 @@ pub proof fn every_round_has_an_opening(round: Round) {
     every departure in opening.from..opening.to { round.is_safe(departure) }
   }
 
+  // The promised opening is one.
   prove every departure in round.promised.from..round.promised.to { round.is_safe(departure) }
 }
 

@@ -36,7 +36,14 @@ pub fn paint_remarks(brush: Brush, play: Play, sightings: [Sighting]) {
 }
 
 // A speech bubble whose tail ends at `tip`. A `lean` of -1 puts all its words to the left of that.
-pub fn paint_bubble(brush: Brush, tip: Point, words: Str, color: Color = white, size: F64 = 1.0, lean: F64 = 0.0) {
+pub fn paint_bubble(
+  brush: Brush,
+  tip: Point,
+  words: Str,
+  color: Color = white,
+  size: F64 = 1.0,
+  lean: F64 = 0.0,
+) {
   pen = brush.pen
   pen.font = "bold 19px ui-rounded, system-ui, sans-serif"
   pen.text_align = :center
