@@ -28,13 +28,14 @@ test "each road's hedge begins and ends where its rules say" {
   }
 }
 
-// A point in the middle of each vehicle that the rules call hidden.
-fn hidden_points(level: Level, time: Int) -> List<Point> {
+// For each vehicle that the rules call hidden, its middle, and the spot by its nose that's marked
+// to show the truth about a guess.
+fn hidden_points(level: Level, time: Int) -> List<(Point, Point)> {
   hidden =
     make_round(level, 1).traffic.filter(vehicle => level.hedge().time_hidden(vehicle).has(time))
   hidden.map(vehicle => {
-    middle = vehicle.distance_at(time) + vehicle.kind.length / 2
-    project(meters(middle), meters(lane_middle(vehicle.lane)), up: 1)
+    (nose, across) = (meters(vehicle.distance_at(time)), meters(lane_middle(vehicle.lane)))
+    (project(nose + meters(vehicle.kind.length / 2), across, up: 1), project(nose, across - 1.2))
   })
 }
 
@@ -62,12 +63,13 @@ fn colors_around_call(level: Level, call: Int, points: [Point]) -> List<List<Tes
 test "the picture doesn't show where hidden vehicles are until the last guess is in" {
   set_time_limit(120s)
   (level, call, later_call) = each((Level.dawn, 5000, 5750), (Level.night, 5000, 6500))
-  points = hidden_points(level, call) + hidden_points(level, later_call)
-  expect points.size == 4
+  hidden = hidden_points(level, call) + hidden_points(level, later_call)
+  expect hidden.size == 4
+  points = hidden.map(((middle, _)) => middle) + hidden.map(((_, mark)) => mark)
   one = colors_around_call(level, call, points)
   other = colors_around_call(level, later_call, points)
   expect one[..3] == other[..3]
-  for index in 0..points.size { expect one[3][index] != other[3][index] }
+  for index in 0..hidden.size { expect one[3][index] != other[3][index] }
 }
 
 // The field behind is green too, so a point is known to be hedge by its changing as that thins.

@@ -1,7 +1,7 @@
 // These read the canvas back, and compare it with what the rules say is there.
 import math
 import test_tabs { BrowserTab, TestColor, wait }
-import ../playing { color_at, open_road, skip_questions, watch }
+import ../playing { color_at, cross_at, open_road, skip_questions, watch }
 import ../rules/brood { Duck }
 import ../rules/road { lane_middle }
 import ../rules/sight { view_limit }
@@ -106,4 +106,21 @@ test "the mother and all six ducklings are painted at the curb, in each lane and
     play.advance(250)
     expect (play.now, missing_ducks(tab, play)) == (play.now, [])
   }
+}
+
+test "a still and a replay paint their own moment, and show what was behind the hedge" {
+  set_time_limit(120s)
+  round = make_round(:night, 1)
+  bus = round.traffic.first_where(vehicle => vehicle.kind == :bus) else panic("seed 1 has a bus")
+  tab = open_road(:night)
+  cross_at(tab, 5s)
+  tab.type("Wind the replay", "7000")
+  wait(250ms)
+  expect missing_ducks(tab, Play(:night, round).rerun(5000).still_at(7000)) == []
+  expect shows(tab, bus, 7000)
+
+  // This sets off at 13,147, and starts 2.5 s before that.
+  tab.click("Watch the opening from 12.7 s to 13.6 s")
+  wait(4500ms)
+  expect missing_ducks(tab, Play(:night, round).rerun(13_147).still_at(15_147)) == []
 }
