@@ -19,22 +19,30 @@ Each try has new traffic, unless the address ends in something like `?seed=7`. Y
 
 ## The rules, and what's proved
 
-These are proved of the code in site/src/rules, for any traffic and any moment of calling. They cover calls that return, so they say nothing of times large enough to overflow.
+These are proved of the code in site/src/rules, for any traffic and any moment of calling.
 
-- **Every round has a safe opening.** For at least 0.8 s of the 30, the whole brood can set off and meet no vehicle in any lane. (round.stet)
-- **No opening is left out.** A moment in the 30 seconds is in one of a round's listed openings exactly if it's safe. (round.stet)
-- **Vehicles change speed only to stop for a duck.** None changes speed before the call, or after a good one. After a bad one, a vehicle brakes only if it, or one ahead of it in its lane, would have met the brood. (crossing.stet)
-- **A bad call ends in brakes.** Each vehicle that made it a bad call has to stop. (crossing.stet)
-- **No duck is ever hurt.** No part of a vehicle is over the ducks' path, which is 2.4 m wide, while a duck is in its lane. A duck counts as a point. (crossing.stet)
-- **All the ducklings are accounted for.** Those waiting, on the road and across always add up to six. All six wait until the mother sets off, and all six are across at the end. (brood.stet)
+- **Every round has a safe opening.** For at least 0.8 s of the 30, the whole brood can set off and meet no vehicle in any lane. A proposed vehicle is left out only if it would spoil that opening, or is off the road. (round.stet)
+- **Every opening is listed once, whole and in order.** A moment is in a listed opening exactly if it's safe and within the 30 seconds, and no two openings touch. (round.stet)
+- **Vehicles change speed only to stop for a duck.** None changes speed before the call, or after a good one. After a bad one, a vehicle brakes only if it, or one ahead of it in its lane, would have met the brood. None ever reverses, and none speeds up, but for a millimeter of rounding. (crossing.stet)
+- **A bad call ends in brakes.** Each vehicle that made it a bad call begins to brake before the last duckling is off the road, and is standing at its stop when the round ends. One that only queues behind it may still be moving then. (crossing.stet, play.stet)
+- **No duck is ever hurt.** No part of a vehicle is over the ducks' path, which is 2.4 m wide, while a duck is in its lane. A duck counts as a point. (crossing.stet, play.stet)
+- **All the ducklings are accounted for.** The roll call counts each of the six where it is. All wait until the mother sets off, which is within 3 s of the call. When a round ends, everyone is across, or nobody called and everyone is waiting. (brood.stet, crossing.stet, play.stet)
+- **Those rules hold of `Play`, which the page draws from,** in a replay or a wound-back still too. A play's call is about its own round, counts from the moment that it's made, and isn't changed by a second press, a guess or the passing of time. (play.stet)
+- **A call is judged rightly.** It's clean exactly if it was safe, and earns the timing star exactly if it's in the middle half of an opening. A bad one is blamed on a vehicle that was in the way, and is early or late by the time to the nearest opening. (outcome.stet, stars.stet)
+
+It's also proved that no handler calls `journal.forget` until the player has said yes in a dialog. (app.stet)
+
+The proofs cover calls that return, so they say nothing of times large enough to overflow. They stop at `Play`: none is about which play is shown, the clock that drives it, or what's painted. Some ranges are checked at run time instead, such as that the planner's opening and a replay's call lie within the 30 seconds, and that a saved journal makes sense.
 
 These are only tested:
 
-- The canvas, the diagram and the words show what those rules work out. Page tests read back figures, positions and a few pixels.
+- The canvas shows what the rules work out. Page tests read its pixels, for one seed: the vehicles in every lane of three roads, all seven ducks from the curb to the pond at night, a replay and a still. Where vehicles and ducks are placed is tested on generated rounds.
+- Each road's hedge is as long as its rules say. At dawn and at night, it's tall enough, and doesn't show where a vehicle is until the last guess is in.
+- The diagram and the words give the right figures, and the diagram's axis fits the longest round.
 - Making up a round succeeds, and gives an opening of its level's length. The openings agree with a plain model.
 - A round is fair. Every vehicle can be seen before the hedge hides it, and has come into the picture at least a second before any call that it could spoil.
 - Vehicles don't run into each other, and every duck stays in the picture.
-- Guesses, stars, the verdict on small vehicles, replays and saving.
+- Guesses and their star, each lane's gaps, the verdict on small vehicles, the replay's controls and saving.
 
 Tests check when each sound is due, but nobody has listened to them.
 
