@@ -1,4 +1,4 @@
-import test_tabs { wait }
+import test_tabs { css, wait }
 import ./playing { cross_at, finish, open_game, text_of, watch }
 
 with test_tabs
@@ -26,4 +26,16 @@ test "a journal that makes no sense is set aside" {
   tab.store(:local, "journal", `{"stars":{"dawn":99}}`)
   tab.reload()
   expect tab.is_visible("Dawn, 0 stars")
+}
+
+test "a round's stars are kept if another road is chosen as the ducklings reach the pond" {
+  tab = open_game()
+  watch(tab, 3500ms)
+  tab.press("space")
+  tab.type("Your guess", "-26")
+  tab.press("enter")
+  wait(5s)
+  expect text_of(tab, ".roll-call p") == "0 waiting · 0 on the road · 6 across"
+  tab.click("Morning, 0 stars")
+  expect tab.texts(css("nav small"))[0] == "★★★"
 }
