@@ -15,7 +15,7 @@ It's written in Stet, whose pages are experimental, and has only been tried in C
 3. **Guess.** Time freezes, and you're asked where up to two hidden vehicles have got to. Drag each one or use the arrow keys, and press Enter. Escape skips the question.
 4. **Look back.** A diagram of time against distance shows every safe opening. Press one to watch the brood take it, or wind through your own crossing. Below that, your last 40 guesses show whether you put small, fast vehicles too far away.
 
-Each try has new traffic, unless the address ends in something like `?seed=7`. Your stars and guesses stay in your browser.
+Each try has new traffic, unless the address ends in something like `?seed=7`. Your stars and guesses are saved in your browser as you go, even if you leave before the report.
 
 ## The rules, and what's proved
 

@@ -16,6 +16,14 @@ pub var marker: Int? = none
 var replay: Play? = none
 pub live shown = @replay else @play
 
+// Stars are saved as they're earned, but showing them before the report would give the result away.
+var stars_before_call = 0
+
+pub fn stars_shown_on(level: Level) -> Int {
+  is_in_suspense = level == @play.level and @play.phase is :guessing | :crossing
+  if is_in_suspense { @stars_before_call } else { journal.best_on(level) }
+}
+
 // With "?seed=7" in the address, each road always has the same traffic.
 fn new_play(level: Level) -> Play {
   seed = router.query("seed")?.to_int() else Random.below(1_000_000_000)
@@ -38,7 +46,12 @@ pub fn try_again() {
   start()
 }
 
-pub fn call() { @play.call() }
+pub fn call() {
+  if not @play.can_call() { return }
+  @stars_before_call = journal.best_on(@play.level)
+  @play.call()
+  journal.record(@play, [])
+}
 
 pub fn move_marker(distance: Int) {
   vehicle = @play.to_place.first() else return
@@ -53,8 +66,10 @@ pub fn confirm_guess() {
 pub fn skip_guess() { answer(none) }
 
 fn answer(distance: Int?) {
+  recorded = @play.guesses.size
   @play.answer(distance)
   @marker = none
+  journal.record(@play, @play.guesses[recorded..])
 }
 
 pub fn replay_call(time: Int) { @replay = @play.rerun(time) }
@@ -64,12 +79,6 @@ pub fn wind_to(time: Int) { @replay = @shown.still_at(time) }
 pub fn advance(elapsed: Size) {
   if not @shown.is_running() { return }
   since = @shown.now
-  if edit @replay is some(replay) {
-    replay.advance(elapsed)
-  } else {
-    @play.advance(elapsed)
-    if @play.phase == :over { journal.record(@play) }
-  }
-
+  if edit @replay is some(replay) { replay.advance(elapsed) } else { @play.advance(elapsed) }
   for cue in cues_since(@shown, since) { sound.play(cue) }
 }

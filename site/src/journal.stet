@@ -2,6 +2,7 @@
 import json { Json }
 import storage
 import ./rules/bias { Judgment, judge }
+import ./rules/guess { Guess }
 import ./rules/level { Level }
 import ./rules/play { Play }
 import ./rules/stars { stars_for }
@@ -20,9 +21,10 @@ pub live judgments = @saved.value.judgments
 
 pub fn best_on(level: Level) -> Int { @saved.value.stars.get(level.name) else 0 }
 
-pub fn record(play: Play) {
+// Keeps the stars that a play has earned so far, and adds the guesses that have just been made.
+pub fn record(play: Play, new_guesses: [Guess]) {
   (road, stars) = (play.level.name, stars_for(play).size)
-  latest = play.guesses.map(guess => judge(guess, play.level.hedge()))
+  latest = new_guesses.map(guess => judge(guess, play.level.hedge()))
   @saved.change(it => {
     it.stars[road] = max(stars, it.stars.get(road) else 0)
     it.judgments.extend(latest)

@@ -1,12 +1,11 @@
 // The day's roads, to choose from.
 import ../game
-import ../journal
 import ../rules/level { Level }
 
 pub view Roads() {
   <nav aria-label="Roads">
     for level in Level.all {
-      stars = journal.best_on(level)
+      stars = game.stars_shown_on(level)
       <button
         aria-label="{level.hour}, {stars.with_noun("star", "stars")}"
         aria-pressed={level == game.play.level}
