@@ -90,3 +90,10 @@ test "poking at a finished round at random breaks nothing" {
   cross_at(tab, 5s)
   tab.run_random_steps(30)
 }
+
+test "Space just after time has run out leaves the diagram there to be read" {
+  tab = open_game()
+  watch(tab, 30_250ms)
+  tab.press("space")
+  expect tab.is_visible("Still on the grass") and tab.count(css(".opening")) == 4
+}
