@@ -97,3 +97,23 @@ test "Space just after time has run out leaves the diagram there to be read" {
   tab.press("space")
   expect tab.is_visible("Still on the grass") and tab.count(css(".opening")) == 4
 }
+
+test "no way of calling leaves the round for a second after time runs out, and then Space does" {
+  tab = open_game()
+  watch(tab, 30s)
+  for _ in 0..4 {
+    wait(250ms)
+    for key in ["enter", "space"] { tab.press(key) }
+    tab.click(css("canvas"))
+    expect tab.is_visible("Still on the grass")
+
+    // On some screens, this lies where Go! was.
+    tab.finger_down("Try again", 20, 20)
+    tab.finger_up()
+    expect tab.is_visible("Still on the grass")
+  }
+
+  wait(1s)
+  tab.press("space")
+  expect tab.is_visible("Watch the road…")
+}
