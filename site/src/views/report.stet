@@ -8,10 +8,19 @@ import ./eye_chart { Conclusion }
 import ./replay { watch_call }
 import ./units { meters, seconds }
 
+// For this long after time runs out, a press is taken for a call that came too late.
+const late_call_time = 1500ms
+
 pub view Report() {
+  var expects_late_call = game.play.crossing is none
   live outcome = outcome_of(game.play.crossing)
   live level = game.play.level
   live next = if @outcome is :clean(_, _) { @level.next() } else { none }
+
+  task wait_for_late_call {
+    await sleep(late_call_time)
+    @expects_late_call = false
+  }
 
   <section class="note report">
     <h2>{headline(@outcome, is_last: @level.next() is none)}</h2>
@@ -25,7 +34,12 @@ pub view Report() {
       if @next is some(next) {
         <button class="primary" autofocus on.click={game.choose(next)}>"Next road"</button>
       }
-      <button class.primary={@next is none} autofocus={@next is none} on.click={game.try_again()}>
+      <button
+        class.primary={@next is none}
+        autofocus={@next is none}
+        aria-disabled={@expects_late_call}
+        on.click={if not @expects_late_call { game.try_again() }}
+      >
         "Try again"
       </button>
       if game.play.crossing is some(crossing) {
