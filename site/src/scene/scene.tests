@@ -108,6 +108,18 @@ test "the mother and all six ducklings are painted at the curb, in each lane and
   }
 }
 
+test "every duck can be seen while a mini screeches to a halt beyond their path" {
+  set_time_limit(120s)
+  tab = open_road(:night)
+  cross_at(tab, 2500ms)
+  play = Play(:night, make_round(:night, 1)).rerun(2500)
+  for time in [4500, 5000] {
+    tab.type("Wind the replay", "{time}")
+    wait(250ms)
+    expect (time, missing_ducks(tab, play.still_at(time))) == (time, [])
+  }
+}
+
 test "a still and a replay paint their own moment, and show what was behind the hedge" {
   set_time_limit(120s)
   round = make_round(:night, 1)
