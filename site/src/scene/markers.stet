@@ -4,8 +4,8 @@ import ../rules/road { lane_middle }
 import ../rules/sight { Hedge }
 import ../rules/vehicle { Vehicle }
 import ./brush { Brush, white }
+import ./bubble { Bubble, paint_bubble }
 import ./camera { meters, patch, project }
-import ./remarks { paint_bubble }
 import ./vehicles { paint_vehicle }
 
 // A guess fades for this long after the traffic moves on.
@@ -24,7 +24,8 @@ pub fn paint_question(brush: Brush, hedge: Hedge, vehicle: Vehicle, marker: Int?
     across,
     up: if vehicle.kind.build == :small { 2.6 } else { 4.0 },
   )
-  paint_bubble(brush, roof, if marker is none { "Drag me →" } else { "Here?" }, size: 0.85)
+  words = if marker is none { "Drag me →" } else { "Here?" }
+  paint_bubble(brush, Bubble { tip: roof, words, size: 0.85 })
 }
 
 pub fn paint_guess(brush: Brush, guess: Guess, now: Int) {
@@ -36,5 +37,6 @@ pub fn paint_guess(brush: Brush, guess: Guess, now: Int) {
   ends = [project(guessed, across - 1.2), project(actual, across - 1.2)]
   brush.faded(opacity).line(ends, 3, white)
   for end in ends { brush.faded(opacity).dot(end, 4.5, white) }
-  paint_bubble(brush.faded(opacity), project(guessed + 1.5, across, up: 3), "Your guess", size: 0.7)
+  tip = project(guessed + 1.5, across, up: 3)
+  paint_bubble(brush.faded(opacity), Bubble { tip, words: "Your guess", size: 0.7 })
 }

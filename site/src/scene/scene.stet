@@ -4,11 +4,12 @@ import ../rules/level { Level }
 import ../rules/play { Play }
 import ../rules/road { lane_width }
 import ./brush { Brush, Color, mix, white }
+import ./bubble { paint_bubble }
 import ./camera { scene_height, scene_width }
 import ./ducks { paint_duck }
 import ./family { everyone, pose_of }
 import ./markers { paint_guess, paint_question }
-import ./remarks { paint_remarks }
+import ./remarks { remarks_in }
 import ./hedge { paint_hedge }
 import ./landscape { paint_landscape }
 import ./roadway { paint_sighting, sightings }
@@ -82,7 +83,7 @@ pub fn paint_scene(
     for guess in play.guesses { paint_guess(brush.glowing(), guess, play.now) }
   }
 
-  paint_remarks(brush.glowing(), play, traffic)
+  for remark in remarks_in(play, traffic) { paint_bubble(brush.glowing(), remark) }
 }
 
 // Once the call can't be taken back, the hedge thins to show what was behind it.
