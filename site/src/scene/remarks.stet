@@ -33,5 +33,8 @@ pub fn remarks_in(play: Play, sightings: [Sighting]) -> List<Bubble> {
 
 fn screech(seen: Sighting) -> Bubble {
   (nose, across) = (meters(seen.distance), meters(lane_middle(seen.vehicle.lane)))
-  Bubble { tip: project(nose + 3.5, across, up: 3), words: "SCREEECH!", color: 0xffd84a }
+
+  // Once a vehicle is past the path, the ducks are seen over its roof, so this goes by its nose.
+  (back, up) = if nose < 0.0 { (-0.5, 1.0) } else { (3.5, 3.0) }
+  Bubble { tip: project(nose + back, across, up: up), words: "SCREEECH!", color: 0xffd84a }
 }
