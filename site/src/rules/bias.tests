@@ -21,3 +21,7 @@ test "neither one wild guess nor a run of fair hits makes a pattern" {
   expect finding_for([40, 0, 0, 0, 0], scattered) == :no_pattern
   expect finding_for([1, 1, 1, 1, 1], scattered) == :no_pattern
 }
+
+test "small vehicles aren't singled out if most large ones were put too far away as well" {
+  expect finding_for([2, 2, 2, 2, 0], [20, 20, 20, 20, 20, 0, 0]) == :all_farther
+}
