@@ -27,6 +27,10 @@ pub fn judge(guess: Guess, hedge: Hedge) -> Judgment {
 pub data Tally { count: Int, farther: Int, nearer: Int, mean_error: Int? }
 
 pub fn tally(judgments: [Judgment], build: Build) -> Tally {
+  claim result.count == judgments.count(one => one.build == build)
+  claim result.farther == judgments.count(one => one.build == build and one.error > 1000)
+  claim result.nearer == judgments.count(one => one.build == build and one.error < -1000)
+
   errors =
     judgments.filter(judgment => judgment.build == build).map(judgment => Int(judgment.error))
   Tally {
@@ -43,6 +47,18 @@ fn Tally.is_consistent(self, times: Int) -> Bool { 4 * times >= 3 * @count }
 pub type Finding = too_few | small_farther | all_farther | small_nearer | no_pattern
 
 pub fn finding(judgments: [Judgment]) -> Finding {
+  spec fast = tally(judgments, :small)
+  spec slow = tally(judgments, :large)
+  claim (result == :too_few) == (fast.count < 5 or slow.count < 5)
+  claim if result != :too_few {
+    (result is :small_farther | :all_farther) == (4 * fast.farther >= 3 * fast.count)
+      and (result == :small_nearer) == (4 * fast.nearer >= 3 * fast.count)
+  }
+
+  // Whatever the player is told about the large vehicles is true of at least half of them.
+  claim if result == :small_farther { 2 * slow.farther <= slow.count }
+  claim if result == :all_farther { 2 * slow.farther >= slow.count }
+
   (small, large) = (tally(judgments, :small), tally(judgments, :large))
   if min(small.count, large.count) < enough_guesses { return :too_few }
   if small.is_consistent(small.nearer) { return :small_nearer }
