@@ -51,7 +51,7 @@ Tests check when each sound is due, but nobody has listened to them.
 - If a vehicle is too near to stop, the mother holds the brood back, and it skids to a halt beyond their path. That's still a bad call.
 - A vehicle that has stopped stays there until the round ends, so none speeds up behind the hedge.
 - When time runs out, Try again ignores presses for 1.5 s, so that a late call doesn't throw the diagram away.
-- The timing of a call can't say which vehicle was misjudged, so the game asks. "Consistently farther" means that at least three in four guesses were over a meter too far, once there are five about each sort of vehicle. It's a game and not an experiment: size and speed go together here, and the marker starts at the far end of the hedge, which may pull guesses that way.
+- The timing of a call can't say which vehicle was misjudged, so the game asks. "Consistently farther" means that at least three in four guesses were over a meter too far, once there are five about each sort of vehicle. Small ones are singled out only if no more than half of the large ones were put too far away. It's a game and not an experiment: size and speed go together here, and the marker starts at the far end of the hedge, which may pull guesses that way.
 
 ## The code
 

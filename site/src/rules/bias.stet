@@ -63,5 +63,5 @@ pub fn finding(judgments: [Judgment]) -> Finding {
   if min(small.count, large.count) < enough_guesses { return :too_few }
   if small.is_consistent(small.nearer) { return :small_nearer }
   if not small.is_consistent(small.farther) { return :no_pattern }
-  if large.is_consistent(large.farther) { :all_farther } else { :small_farther }
+  if large.farther > large.count / 2 { :all_farther } else { :small_farther }
 }

@@ -13,7 +13,7 @@ live conclusion = finding(journal.judgments)
 table answer(found: Finding) -> Str {
   :too_few       => "It's too soon to say."
   :small_farther => "Yes, and the large, slow ones don't."
-  :all_farther   => "Yes, but so do the large, slow ones."
+  :all_farther   => "Yes, but so do most of the large, slow ones."
   :small_nearer  => "No, they seem nearer."
   :no_pattern    => "Not consistently."
 }
