@@ -51,3 +51,14 @@ test "a brood that was held back is drawn from when the van had passed" {
   finish(tab)
   expect tab.attribute(css("[data-lane='0'] .brood"), "x") == "7.712"
 }
+
+test "an opening that the time limit cuts short doesn't read as no time at all" {
+  tab = open_game()
+  tab.visit("/?seed=130")
+  wait(1s)
+  watch(tab, 31s)
+
+  // The last one begins at 29,991.
+  expect text_of(tab, ".opening") == "2.2 s | 1.5 s | 1.4 s | 1.6 s | 0.009 s"
+  expect tab.name_of(css(".opening:last-child")) == "Watch the opening at 30.0 s"
+}
