@@ -55,7 +55,7 @@ view Openings(play: Play) {
     for opening in play.round.openings() key opening.from {
       <button
         class="opening plain"
-        aria-label="Watch the opening from {seconds(opening.from)} to {seconds(opening.to)}"
+        aria-label="Watch the opening {time_of(opening)}"
         on.click={watch_call(opening.middle())}
         style.left="{percent_along(times, opening.from)}%"
         style.width="{percent_along(times, times.from + opening.length())}%"
@@ -64,6 +64,11 @@ view Openings(play: Play) {
       </button>
     }
   </div>
+}
+
+fn time_of(opening: Span) -> Text {
+  (from, to) = (seconds(opening.from), seconds(opening.to))
+  if from == to { "at {from}" } else { "from {from} to {to}" }
 }
 
 view Strip(play: Play, lane: Lane) {

@@ -1,6 +1,10 @@
 // Puts the rules' milliseconds and millimeters into words.
 
-pub fn seconds(milliseconds: Int) -> Text { "{(F64(milliseconds) / 1000.0).to_fixed(1)} s" }
+// It's in tenths, unless that would round it away.
+pub fn seconds(milliseconds: Int) -> Text {
+  places = if 0 < milliseconds.abs() < 50 { 3 } else { 1 }
+  "{(F64(milliseconds) / 1000.0).to_fixed(places)} s"
+}
 
 pub fn meters(millimeters: Int) -> Text { "{(F64(millimeters) / 1000.0).to_fixed(1)} m" }
 
