@@ -1,5 +1,5 @@
 import test_tabs { BrowserTab, css, wait }
-import ../playing { finish, open_game, text_of, watch }
+import ../playing { cross_at, finish, open_game, text_of, watch }
 
 with test_tabs
 
@@ -61,4 +61,16 @@ test "an opening that the time limit cuts short doesn't read as no time at all" 
   // The last one begins at 29,991.
   expect text_of(tab, ".opening") == "2.2 s | 1.5 s | 1.4 s | 1.6 s | 0.009 s"
   expect tab.name_of(css(".opening:last-child")) == "Watch the opening at 30.0 s"
+}
+
+// What shows once Enter has been pressed on anything that unfolds.
+fn unfolded_text(tab: BrowserTab) -> Text {
+  for summary in tab.texts(css("summary")) { tab.press_in(css("summary", text: summary), "enter") }
+  text_of(tab, ".diagram")
+}
+
+test "a vehicle's speed can be found without a mouse" {
+  tab = open_game()
+  cross_at(tab, 5s)
+  expect unfolded_text(tab).contains("pink van, at 8 m/s")
 }
