@@ -1,5 +1,6 @@
 import test_tabs { BrowserTab, css, wait }
-import ../playing { cross_at, finish, open_game, text_of, watch }
+import ../playing { cross_at, finish, open_game, open_road, text_of, watch }
+import ../rules/level { Level }
 
 with test_tabs
 
@@ -73,4 +74,27 @@ test "a vehicle's speed can be found without a mouse" {
   tab = open_game()
   cross_at(tab, 5s)
   expect unfolded_text(tab).contains("pink van, at 8 m/s")
+}
+
+test "all that resting the mouse would tell is also written out, by lane" {
+  level = each(Level.dawn, Level.night)
+  tab = open_road(level)
+  tab.resize(390, 700)
+  cross_at(tab, 5s)
+  text = unfolded_text(tab)
+  var hints = 0
+  for lane in 0..=level.far_lane {
+    ribbons = "[data-lane='{lane}'] g[data-paint]"
+    titles = List.filled_by(
+      tab.count(css(ribbons)),
+      index => tab.name_of(css("{ribbons}:nth-of-type({index + 1})")),
+    )
+    expect titles.filter(title => not text.contains(title)) == []
+    expect tab.texts(css("[data-lane='{lane}'] li")).sorted() == titles.sorted()
+    hints += titles.size
+  }
+
+  // Nothing else on the page has a hint.
+  expect hints == 13 and tab.count(css("main [title], main :has(> title)")) == hints
+  expect not tab.overflows_horizontally(css("html"))
 }
