@@ -57,4 +57,4 @@ Tests check when each sound is due, but nobody has listened to them.
 
 In site/src, rules/ has no vars or views, scene/ paints the canvas, and views/ has the controls and the diagrams. game.stet holds the round, and journal.stet what's saved.
 
-The page uses Stet's look, icons, dialog and shortcuts. It leaves out extra/data_table, since the guesses are a chart and two sentences; tabs, since choosing a road ends the round, which an arrow key shouldn't do; and tooltips, since the only hints are the SVG titles of the diagram's ribbons.
+The page uses Stet's look, icons, dialog and shortcuts. It leaves out extra/data_table, since the guesses are a chart and two sentences; tabs, since choosing a road ends the round, which an arrow key shouldn't do; and tooltips, since the only hints are the SVG titles of the diagram's ribbons, which a list below it repeats.

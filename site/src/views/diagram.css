@@ -64,6 +64,9 @@ polygon { stroke: #0007; }
 .call { position: absolute; top: -4px; bottom: 2.8rem; width: 2px; margin-left: -1px; background: var(--foreground); pointer-events: none; }
 .call span { bottom: 100%; translate: -50%; font-weight: 600; }
 
+.speeds { display: flex; flex-wrap: wrap; gap: 0.5rem 2rem; font-size: 0.85rem; }
+.speeds li { margin: 0; }
+
 @media (width < 700px) {
   .plot { margin-inline: 0.6rem 1.4rem; font-size: 0.68rem; }
   h3 { margin-right: 2px; writing-mode: vertical-rl; rotate: 180deg; font-size: 0.7rem; }

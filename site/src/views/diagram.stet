@@ -4,6 +4,7 @@ import ../rules/play { Play }
 import ../rules/road { Lane }
 import ../rules/round { time_limit }
 import ../rules/span { Span }
+import ../rules/vehicle { Vehicle }
 import ./replay { Scrubber, watch_call }
 import ./ribbons { braked_ribbon, distances, percent_along, steady_ribbon, times, x_of, y_of }
 import ./units { seconds }
@@ -36,6 +37,7 @@ pub view Diagram() {
       "thicker one is longer. An opening is when the gaps in all the lanes line up. "
       "Press one to watch the brood take it."
     </p>
+    <Speeds play={@play}/>
   </section>
 }
 
@@ -71,16 +73,39 @@ fn time_of(opening: Span) -> Text {
   if from == to { "at {from}" } else { "from {from} to {to}" }
 }
 
-view Strip(play: Play, lane: Lane) {
-  live name = if lane == 0 {
-    "Near lane"
-  } else if lane == play.round.far_lane {
-    "Far lane"
-  } else {
-    "Lane {lane + 1}"
-  }
+fn lane_name(play: Play, lane: Lane) -> Text {
+  if lane == 0 { return "Near lane" }
+  if lane == play.round.far_lane { "Far lane" } else { "Lane {lane + 1}" }
+}
 
-  live vehicles = play.round.traffic.filter(vehicle => vehicle.lane == lane)
+fn vehicles_in(play: Play, lane: Lane) -> List<Vehicle> {
+  play.round.traffic.filter(vehicle => vehicle.lane == lane).sorted_by(vehicle => vehicle.arrival)
+}
+
+fn describe(vehicle: Vehicle) -> Text { "The {vehicle.name()}, at {vehicle.speed} m/s" }
+
+// The ribbons' hints, for anyone who can't rest a mouse on them.
+view Speeds(play: Play) {
+  <details>
+    <summary>"The vehicles and their speeds, from left to right"</summary>
+    <div class="speeds">
+      for lane in reverse 0..=play.round.far_lane {
+        <div data-lane={lane}>
+          <strong>{lane_name(play, lane)}</strong>
+          <ul>
+            for vehicle in vehicles_in(play, lane) key vehicle.arrival {
+              <li>{describe(vehicle)}</li>
+            }
+          </ul>
+        </div>
+      }
+    </div>
+  </details>
+}
+
+view Strip(play: Play, lane: Lane) {
+  live name = lane_name(play, lane)
+  live vehicles = vehicles_in(play, lane)
   live hidden = play.level.hedge().stretch(lane)
 
   <div class="strip" data-lane={lane}>
@@ -102,7 +127,7 @@ view Strip(play: Play, lane: Lane) {
       for vehicle in @vehicles key vehicle.arrival {
         braked = braked_ribbon(play, vehicle)
         <g data-paint={vehicle.paint.name}>
-          <title>"The {vehicle.name()}, at {vehicle.speed} m/s"</title>
+          <title>{describe(vehicle)}</title>
           <polygon class.averted={braked is not none} points={steady_ribbon(vehicle)}/>
           if braked is some(points) { <polygon class="braked" points={points}/> }
         </g>
