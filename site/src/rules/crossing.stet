@@ -3,7 +3,7 @@
 // A driver who can stop short of the ducks does so. One who can't is let past by the mother, who
 // holds the brood back, and stops beyond their path. Nobody drives on until the round is over.
 import ./braking { braked, braking_distance, braking_loses_ground, braking_only_slows }
-import ./brood { Duck }
+import ./brood { Duck, duckling_count }
 import ./road { lane_width, path_reach }
 import ./round { Round, blocked_by }
 import ./span { Span }
@@ -44,7 +44,12 @@ pub fn Crossing.across(self, duck: Duck, time: Int) -> Int {
 }
 
 // When the last duckling steps off the road.
-pub fn Crossing.finish(self) -> Int { @round.brood.time_in(@round.far_lane, @departure).to }
+pub fn Crossing.finish(self) -> Int {
+  spec far_curb = (@round.far_lane + 1) * lane_width
+  claim @across(duckling_count, result - 1) < far_curb <= @across(duckling_count, result)
+
+  @round.brood.time_in(@round.far_lane, @departure).to
+}
 
 // Whether a vehicle would have met the brood, had it set off at the call or when it really did.
 fn Crossing.alarms(self, vehicle: Vehicle) -> Bool {

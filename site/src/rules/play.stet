@@ -42,9 +42,17 @@ pub type Play {
   }
   claim @to_place.is_empty() == (@phase != :guessing)
 
-pub fn Play.new(level: Level, round: Round) -> Play { Play { level, round } }
+pub fn Play.new(level: Level, round: Round) -> Play {
+  claim result.round == round and result.phase == :ready and result.now == -gathering_time
+
+  Play { level, round }
+}
 
 pub fn Play.start(edit self) {
+  // Starting uses up none of the round, so every opening is still to come.
+  claim @round == old @round and @crossing == old @crossing and @now == old @now
+  claim @phase == if old @phase == :ready { Phase.watching } else { old @phase }
+
   if @phase == :ready { @phase = :watching }
 }
 
@@ -113,10 +121,19 @@ fn Play.time_under_way(self) -> Int {
 pub fn Play.across(self, duck: Duck) -> Int { @round.brood.across(duck, @time_under_way()) }
 
 pub fn Play.place_of(self, duck: Duck) -> Place {
+  claim (result == :waiting) == (@across(duck) < 0)
+  claim (result == :across) == (@across(duck) >= (@round.far_lane + 1) * lane_width)
+
   @round.brood.place(duck, @round.far_lane, @time_under_way())
 }
 
 pub fn Play.roll_call(self) -> RollCall {
+  claim result.waiting + result.on_road + result.across == duckling_count
+  claim every duck in 1..=duckling_count {
+    (duck <= result.across) == (@place_of(duck) == :across)
+      and (duck > duckling_count - result.waiting) == (@place_of(duck) == :waiting)
+  }
+
   @round.brood.roll_call(@round.far_lane, @time_under_way())
 }
 
