@@ -17,6 +17,9 @@ pub data Judgment { build: Build, time_hidden: Measure, error: Measure }
 pub Judgment is Json
 
 pub fn judge(guess: Guess, hedge: Hedge) -> Judgment {
+  spec truth = guess.vehicle.speed * (guess.vehicle.arrival - guess.time)
+  claim result.build == guess.vehicle.kind.build and truth + result.error == guess.distance
+
   Judgment {
     build: guess.vehicle.kind.build,
     time_hidden: guess.time - hedge.time_hidden(guess.vehicle).from,

@@ -77,6 +77,13 @@ pub fn Play.answer(edit self, distance: Int?) {
   // No answer changes what happens on the road.
   claim @round == old @round and @crossing == old @crossing and @now == old @now
 
+  // A guess is kept as it was made, about the vehicle that was asked for, at the frozen moment.
+  claim if old @to_place.first() is some(asked) and distance is some(given) {
+    @guesses == old @guesses + [Guess { vehicle: asked, time: @now, distance: given }]
+  } else {
+    @guesses == old @guesses
+  }
+
   if @to_place.is_empty() { return }
   vehicle = @to_place.remove(0)
   if distance is some(placed) {
