@@ -21,7 +21,7 @@ pub fn open_game() -> BrowserTab {
 
 pub fn open_road(level: Level) -> BrowserTab {
   tab = open_game()
-  tab.click("{level.hour}, 0 stars")
+  tab.click(css("nav button", showing: level.hour))
   wait(1s)
   tab
 }
