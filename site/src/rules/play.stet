@@ -120,6 +120,20 @@ pub fn Play.distance(self, vehicle: Vehicle) -> Int {
   crossing.distance(vehicle, @now)
 }
 
+// Once the call and the guesses can't be taken back, the hedge thins to show what was behind it.
+pub fn Play.is_hedge_solid(self) -> Bool {
+  // For as long as it hides anything from the player, no vehicle changes speed for any reason.
+  claim if result {
+    every vehicle in @round.traffic {
+      @distance(vehicle) == vehicle.speed * (vehicle.arrival - @now)
+    }
+  }
+
+  claim if @phase == :watching or not @to_place.is_empty() { result }
+
+  @phase is :ready | :watching | :guessing
+}
+
 fn Play.time_under_way(self) -> Int {
   crossing = @crossing else return 0
   @now - crossing.departure

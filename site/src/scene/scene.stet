@@ -73,7 +73,7 @@ pub fn paint_scene(
     paint_ducks(brush, play, clock, other => other == lane)
   }
 
-  paint_layer(brush, scenery.hedge, hedge_opacity(play))
+  paint_layer(brush, scenery.hedge, if play.is_hedge_solid() { 1.0 } else { 0.22 })
   paint_ducks(brush, play, clock, lane => lane < 0)
   if play.to_place.first() is some(vehicle) {
     paint_question(brush.glowing(), play.level.hedge(), vehicle, marker)
@@ -84,11 +84,6 @@ pub fn paint_scene(
   }
 
   for remark in remarks_in(play, traffic) { paint_bubble(brush.glowing(), remark) }
-}
-
-// Once the call can't be taken back, the hedge thins to show what was behind it.
-fn hedge_opacity(play: Play) -> F64 {
-  if play.phase is :crossing | :over | :still { 0.22 } else { 1.0 }
 }
 
 fn paint_layer(brush: Brush, layer: HTMLCanvasElement, opacity: F64) {
