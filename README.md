@@ -8,6 +8,13 @@ A mother duck has six ducklings to get over six roads, from dawn until night. Sh
 
 It's written in Stet, whose pages are experimental, and has only been tried in Chromium.
 
+## Open questions for the owner
+
+- **Does queuing count as stopping for a duck?** After a bad call, whoever stopped stays put, so the vehicles behind it brake too, often behind the thinned hedge and after the last duckling is off the road. The alternative is for them all to drive on, which would have some speed up behind the hedge.
+- **Should a duck have a size?** The rules count it as a point, and it's drawn much larger than life. So in the closest shaves, the mother's beak seems to brush a vehicle's tail. Giving her room would shorten every gap.
+- **Are five guesses enough for a verdict?** A player with no bias, whose guesses stray by 5 m or so, is told "Yes" about one time in ten after five small vehicles, and one in fifty after twelve.
+- **Should an upright phone show the whole picture?** It shows the left 70% until the call, so the traffic is larger, but where the path meets the far lanes is out of sight.
+
 ## How to play
 
 1. **Watch** the vehicles before the hedge hides them. The small ones are faster.
@@ -23,12 +30,13 @@ These are proved of the code in site/src/rules, for any traffic and any moment o
 
 - **Every round has a safe opening.** For at least 0.8 s of the 30, the whole brood can set off and meet no vehicle in any lane. A proposed vehicle is left out only if it would spoil that opening, or is off the road. (round.stet)
 - **Every opening is listed once, whole and in order.** A moment is in a listed opening exactly if it's safe and within the 30 seconds, and no two openings touch. (round.stet)
-- **Vehicles change speed only to stop for a duck.** None changes speed before the call, or after a good one. After a bad one, a vehicle brakes only if it, or one ahead of it in its lane, would have met the brood. None ever reverses, and none speeds up, but for a millimeter of rounding. (crossing.stet)
+- **Vehicles change speed only to stop for a duck, or to queue behind one that did.** None changes speed while the hedge is solid, which it is until the last guess is in, or after a good call. After a bad one, a vehicle brakes only if it, or one ahead of it in its lane, would have met the brood. None ever reverses, and none speeds up, but for a millimeter of rounding. (crossing.stet, play.stet)
 - **A bad call ends in brakes.** Each vehicle that made it a bad call begins to brake before the last duckling is off the road, and is standing at its stop when the round ends. One that only queues behind it may still be moving then. (crossing.stet, play.stet)
 - **No duck is ever hurt.** No part of a vehicle is over the ducks' path, which is 2.4 m wide, while a duck is in its lane. A duck counts as a point. (crossing.stet, play.stet)
 - **All the ducklings are accounted for.** The roll call counts each of the six where it is. All wait until the mother sets off, which is within 3 s of the call. When a round ends, everyone is across, or nobody called and everyone is waiting. (brood.stet, crossing.stet, play.stet)
-- **Those rules hold of `Play`, which the page draws from,** in a replay or a wound-back still too. A play's call is about its own round, counts from the moment that it's made, and isn't changed by a second press, a guess or the passing of time. (play.stet)
+- **Those rules hold of `Play`, which the page draws from,** in a replay or a wound-back still too. Starting uses up none of the 30 seconds. A play's call is about its own round, counts from the moment that it's made, and isn't changed by a second press, a guess or the passing of time. (play.stet)
 - **A call is judged rightly.** It's clean exactly if it was safe, and earns the timing star exactly if it's in the middle half of an opening. A bad one is blamed on a vehicle that was in the way, and is early or late by the time to the nearest opening. (outcome.stet, stars.stet)
+- **The verdict on small vehicles is true of the guesses that it's given.** A guess is measured against where its vehicle was at the call. The answer is yes exactly if small ones were consistently put too far away, as that's defined below, and what it adds about large ones is true of at least half of them. (play.stet, bias.stet)
 
 It's also proved that no handler calls `journal.forget` until the player has said yes in a dialog. (app.stet)
 
@@ -36,13 +44,13 @@ The proofs cover calls that return, so they say nothing of times large enough to
 
 These are only tested:
 
-- The canvas shows what the rules work out. Page tests read its pixels, for one seed: the vehicles in every lane of three roads, all seven ducks from the curb to the pond at night, a replay and a still. Where vehicles and ducks are placed is tested on generated rounds.
+- The canvas shows what the rules work out. Page tests read its pixels, for one seed: the vehicles in every lane of three roads, all seven ducks from the curb to the pond at night, a replay and a still. Where vehicles and ducks are placed, and that nobody's speech bubble covers a duck, is tested on generated rounds.
 - Each road's hedge is as long as its rules say. At dawn and at night, it's tall enough, and doesn't show where a vehicle is until the last guess is in.
 - The diagram and the words give the right figures, and the diagram's axis fits the longest round.
 - Making up a round succeeds, and gives an opening of its level's length. The openings agree with a plain model.
 - A round is fair. Every vehicle can be seen before the hedge hides it, and has come into the picture at least a second before any call that it could spoil.
 - Vehicles don't run into each other, and every duck stays in the picture.
-- Guesses and their star, each lane's gaps, the verdict on small vehicles, the replay's controls and saving.
+- Which vehicles are asked about, the star for a guess, the average errors, each lane's gaps, the replay's controls and saving.
 
 Tests check when each sound is due, but nobody has listened to them.
 
