@@ -8,13 +8,6 @@ A mother duck has six ducklings to get over six roads, from dawn until night. Sh
 
 It's written in Stet, whose pages are experimental, and has only been tried in Chromium.
 
-## Open questions for the owner
-
-- **Does queuing count as stopping for a duck?** After a bad call, whoever stopped stays put, so the vehicles behind it brake too, often behind the thinned hedge and after the last duckling is off the road. The alternative is for them all to drive on, which would have some speed up behind the hedge.
-- **Should a duck have a size?** The rules count it as a point, and it's drawn much larger than life. So in the closest shaves, the mother's beak seems to brush a vehicle's tail. Giving her room would shorten every gap.
-- **Are five guesses enough for a verdict?** A player with no bias, whose guesses stray by 5 m or so, is told "Yes" about one time in ten after five small vehicles, and one in fifty after twelve.
-- **Should an upright phone show the whole picture?** It shows the left 70% until the call, so the traffic is larger, but where the path meets the far lanes is out of sight.
-
 ## How to play
 
 1. **Watch** the vehicles before the hedge hides them. The small ones are faster.
@@ -56,10 +49,14 @@ Tests check when each sound is due, but nobody has listened to them.
 
 ## Where the brief was silent
 
+- Until the call, on every road and screen, the picture shows the whole approach, the brood, and the full width of the path across every lane, and Go! shows with it without scrolling. An upright phone crops the pond until the brood sets off, so that the traffic is as large as it can be.
 - If a vehicle is too near to stop, the mother holds the brood back, and it skids to a halt beyond their path. That's still a bad call.
 - A vehicle that has stopped stays there until the round ends, so none speeds up behind the hedge.
+- Queuing behind a vehicle that stopped for a duck counts as stopping for a duck, so long as the hedge has thinned. A queuing vehicle may still be moving when the round ends.
+- A duck is a point, though it's drawn much larger. So a close shave may look close.
 - When time runs out, Try again ignores presses for 1.5 s, so that a late call doesn't throw the diagram away.
 - The timing of a call can't say which vehicle was misjudged, so the game asks. "Consistently farther" means that at least three in four guesses were over a meter too far, once there are five about each sort of vehicle. Small ones are singled out only if no more than half of the large ones were put too far away. It's a game and not an experiment: size and speed go together here, and the marker starts at the far end of the hedge, which may pull guesses that way.
+- A firm answer takes twelve guesses of each sort, among the 40 that are kept. With at least five of each but fewer than twelve of either, the answer is followed by "It's only an early sign."
 
 ## The code
 
