@@ -1,6 +1,6 @@
-import test_tabs { BrowserTab, wait }
-import ../playing { color_at, open_game, skip_questions, watch }
-import ../scene/camera { project }
+import test_tabs { BoundingBox, BrowserTab, css, wait }
+import ../playing { color_at, open_game, open_road, skip_questions, watch }
+import ../scene/camera { Point, project }
 
 with test_tabs
 
@@ -38,4 +38,39 @@ test "the hedge is tall enough to hide a truck in the far lane" {
     color = color_at(tab, project(F64(distance), 5.6, up: 3.1))
     expect color.r < 140 and color.g > color.r + 20
   }
+}
+
+data Screen { width: Int, height: Int }
+
+fn Screen.box(self) -> BoundingBox {
+  BoundingBox { x: 0, y: 0, width: F64(@width), height: F64(@height) }
+}
+
+fn holds(box: BoundingBox, point: Point) -> Bool {
+  box.x <= point.0 <= box.x + box.width and box.y <= point.1 <= box.y + box.height
+}
+
+// The points of the picture that the frame crops, the screen leaves out or the card covers.
+// `color_at` can't tell, since it reads the canvas itself.
+fn out_of_sight(tab: BrowserTab, screen: Screen, points: [Point]) -> List<Point> {
+  [frame, canvas, card] = tab.bounding_boxes(css(".frame, canvas, .note.prompt"))
+    else panic("the stage has a frame, a canvas and a card")
+  scale = canvas.width / scene_width
+  points.filter(((x, y)) => {
+    spot = (canvas.x + x * scale, canvas.y + y * scale)
+    not holds(frame, spot) or not holds(screen.box(), spot) or holds(card, spot)
+  })
+}
+
+test "an upright phone shows the purple mini on the path in the far lane, and the curb beyond it" {
+  screen = Screen { width: 390, height: 800 }
+  tab = open_road(:night)
+  tab.resize(screen.width, screen.height)
+  watch(tab, 10_750ms)
+
+  // Its nose is 1.4 m past the middle of the path.
+  (roof, nose, curb) = (project(0.9, 10.5, up: 1.55), project(-1.4, 11.3), project(-1.2, 12.5))
+  color = color_at(tab, roof)
+  expect color.b > 180 and color.b > color.r > color.g + 20
+  expect out_of_sight(tab, screen, [roof, nose, curb]) == []
 }
