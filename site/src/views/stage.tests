@@ -1,6 +1,10 @@
 import test_tabs { BoundingBox, BrowserTab, css, wait }
-import ../playing { color_at, open_game, open_road, skip_questions, watch }
-import ../scene/camera { Point, project }
+import ../playing { color_at, finish, open_game, open_road, skip_questions, watch }
+import ../rules/level { Level }
+import ../rules/play { Play }
+import ../rules/traffic { make_round }
+import ../scene/camera { Point, height_at, project, road_width }
+import ../scene/family { everyone, pose_of }
 
 with test_tabs
 
@@ -73,4 +77,92 @@ test "an upright phone shows the purple mini on the path in the far lane, and th
   color = color_at(tab, roof)
   expect color.b > 180 and color.b > color.r > color.g + 20
   expect out_of_sight(tab, screen, [roof, nose, curb]) == []
+}
+
+// All that a player needs to see, this long after Start: each side of each lane, from the picture's
+// left edge to the far side of the path, both curbs there, and the whole of every duck.
+fn landmarks(level: Level, time: Size) -> List<Point> {
+  var points = List<Point>()
+  for line in 0..=level.far_lane + 1 {
+    across = 3.0 * F64(line)
+    points.push((0, height_at(0, across)))
+    for distance in 0..80 by 5 { points.push(project(F64(distance), across)) }
+    for side in [-1.2, 1.2] { points.push(project(side, across)) }
+  }
+
+  for curb in [-0.5, road_width(level.far_lane) + 0.5] {
+    for side in [-1.2, 1.2] { points.push(project(side, curb)) }
+  }
+
+  var play = Play(level, make_round(level, 1))
+  play.start()
+  play.advance(time)
+  for duck in everyone {
+    (x, y) = pose_of(play, duck).place
+    points.extend([(x - 31.0, y + 5.0), (x + 31.0, y - 58.0)])
+  }
+
+  points
+}
+
+// What's wrong with the way that the page is laid out, if anything.
+fn layout_fault(tab: BrowserTab, screen: Screen, points: [Point]) -> Text? {
+  if out_of_sight(tab, screen, points).first() is some((x, y)) {
+    return "({x.round()}, {y.round()}) is out of sight"
+  }
+
+  go = tab.bounding_box("Go!")
+  corners = [(go.x, go.y), (go.x + go.width, go.y + go.height)]
+  if not corners.all(corner => holds(screen.box(), corner)) { return "Go! is off the screen" }
+  if tab.overflows_horizontally(css("html")) { return "it scrolls sideways" }
+  none
+}
+
+// These run from the smallest phones up, and lie on both sides of each change of layout.
+const widths = [320, 360, 390, 480, 568, 699, 700, 799, 800, 915, 1199, 1200, 2560]
+const heights = [280, 330, 390, 480, 553, 620, 700, 729, 730, 800, 1440]
+
+// Each road gets a typical phone, and a third of the other screens.
+fn screens_for(level: Level) -> List<Screen> {
+  all = widths
+    .flat_map(width => heights.map(height => Screen { width, height }))
+    .filter(screen => max(screen.width, screen.height) >= 480)
+  var chosen: List<Screen> = [Screen { width: 390, height: 700 }]
+  for index in Int(level) % 3..all.size by 3 { chosen.push(all[index]) }
+  chosen
+}
+
+test "on every road and screen, the approach, the brood, the whole path and Go! show together" {
+  set_time_limit(240s)
+  level = each(Level.all)
+  tab = open_road(level)
+  watch(tab, 3s)
+  points = landmarks(level, 7500)
+  var faults = List<Text>()
+  for screen in screens_for(level) {
+    tab.resize(screen.width, screen.height)
+    fault = layout_fault(tab, screen, points) else continue
+    faults.push("{screen.width} by {screen.height}: {fault}")
+  }
+
+  expect faults == []
+}
+
+// Pressing a button can scroll the page, and a report is long enough to be scrolled a long way.
+test "they show from the start of a round, and again in the round after a report" {
+  set_time_limit(120s)
+  (width, height) = each((320, 480), (390, 700), (568, 280), (915, 330), (1200, 730))
+  screen = Screen { width, height }
+  tab = open_road(:night)
+  tab.resize(width, height)
+  expect out_of_sight(tab, screen, landmarks(:night, 0)) == []
+  for button in ["Start", "Try again"] {
+    tab.click(button)
+    expect layout_fault(tab, screen, landmarks(:night, 0)) is none
+    wait(7500ms)
+    expect layout_fault(tab, screen, landmarks(:night, 7500)) is none
+    tab.press("space")
+    finish(tab)
+    tab.focus("Start afresh")
+  }
 }
