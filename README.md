@@ -38,6 +38,7 @@ The proofs cover calls that return, so they say nothing of times large enough to
 These are only tested:
 
 - The canvas shows what the rules work out. Page tests read its pixels, for one seed: the vehicles in every lane of three roads, all seven ducks from the curb to the pond at night, a replay and a still. Where vehicles and ducks are placed, and that nobody's speech bubble covers a duck, is tested on generated rounds.
+- The approach, the brood, the path and Go! are in sight until the call. That's measured on 134 screens, from 320 by 480 and 480 by 280 up, with two roads on each, and with all six on 390 by 700.
 - Each road's hedge is as long as its rules say. At dawn and at night, it's tall enough, and doesn't show where a vehicle is until the last guess is in.
 - The diagram and the words give the right figures, and the diagram's axis fits the longest round.
 - Making up a round succeeds, and gives an opening of its level's length. The openings agree with a plain model.
@@ -49,7 +50,7 @@ Tests check when each sound is due, but nobody has listened to them.
 
 ## Where the brief was silent
 
-- Until the call, on every road and screen, the picture shows the whole approach, the brood, and the full width of the path across every lane, and Go! shows with it without scrolling. An upright phone crops the pond until the brood sets off, so that the traffic is as large as it can be.
+- Until the call, on every road and screen, the picture shows the whole approach, the brood, and the full width of the path across every lane, and Go! shows with it without scrolling. An upright phone crops the pond until the brood sets off, so that the traffic is as large as it can be, and a short screen gets a smaller picture.
 - If a vehicle is too near to stop, the mother holds the brood back, and it skids to a halt beyond their path. That's still a bad call.
 - A vehicle that has stopped stays there until the round ends, so none speeds up behind the hedge.
 - Queuing behind a vehicle that stopped for a duck counts as stopping for a duck, so long as the hedge has thinned. A queuing vehicle may still be moving when the round ends.

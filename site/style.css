@@ -45,9 +45,16 @@ main > footer { text-align: center; }
 .stage footer button { min-width: 5.8rem; min-height: 2.6rem; font-size: 1rem; }
 [role="timer"] { margin-left: auto; font-variant-numeric: tabular-nums; }
 
+/* The picture is twice as wide as it's high, and gets only the height that the header and the controls leave. */
+.stage { --height-taken: 72px; --widest-picture: calc(2 * (100dvh - var(--height-taken))); }
+
+@media (width < 800px) {
+  .stage { --height-taken: 108px; }
+}
+
 /* The prompt lies on the meadow where that leaves the road clear, and otherwise beside the picture or below it. */
 @media (orientation: landscape) {
-  .stage { grid-template-columns: minmax(0, 1fr) 15rem; }
+  .stage { grid-template-columns: minmax(0, var(--widest-picture)) 15rem; justify-content: center; }
   .prompt { align-self: start; }
 }
 
@@ -57,11 +64,13 @@ main > footer { text-align: center; }
   .prompt { position: absolute; left: 1rem; bottom: 3.2rem; width: 35%; max-width: 28rem; }
 }
 
-/* A phone gets a closer look at the traffic, and then follows the ducks to the pond. */
+/* A phone gets as close a look at the traffic as keeps the path in sight, and then follows the ducks to the pond. */
 @media (width < 700px) and (orientation: portrait) {
   main { padding-inline: 0.5rem; }
-  .stage:not(.over) canvas { width: 142%; max-width: none; }
-  .stage.crossing canvas { translate: -29.5%; transition: translate 1s 0.8s; }
+  .stage { --height-taken: 360px; }
+  .frame { container-type: inline-size; }
+  .stage:not(.over) canvas { width: calc(100% / var(--share-with-path)); max-width: max(240px, var(--widest-picture)); margin-inline: auto; }
+  .stage.crossing canvas { translate: min(0px, 100cqw - 100%); transition: translate 1s 0.8s; }
   .prompt footer .primary { flex: 1; min-height: 3.4rem; }
 }
 

@@ -6,6 +6,8 @@ import ./brush { Brush, Color, between, mix, white }
 import ./camera { Point, meters, patch, project, road_width, scale_at, scene_height, scene_width }
 import ./sky { paint_sky, sky_of }
 
+const curb_width = 0.5
+
 pub fn paint_landscape(brush: Brush, level: Level) {
   var rng = random.new(Int(level))
   paint_sky(brush.glowing(), level, edit rng)
@@ -20,6 +22,12 @@ pub fn paint_landscape(brush: Brush, level: Level) {
 }
 
 pub fn pond_center(far_lane: Lane) -> Point { project(1.6, road_width(far_lane) + 6.0) }
+
+// How much of the picture's width, from the left, takes in the path as far as the far curb, with a
+// little to spare.
+pub fn share_with_path(far_lane: Lane) -> F64 {
+  (project(-meters(path_reach), road_width(far_lane) + curb_width).0 + 10.0) / scene_width
+}
 
 fn paint_hills(brush: Brush, height: F64, color: Color, edit rng: Rng) {
   phase = rng.float() * 6.0
@@ -83,7 +91,7 @@ fn paint_meadow(brush: Brush, edit rng: Rng) {
 fn paint_road(brush: Brush, far_lane: Lane) {
   (width, reach) = (road_width(far_lane), meters(path_reach))
   brush.polygon(patch(-reach, reach, -12, width + 4.0), 0xdcc78f)
-  brush.polygon(patch(-30, 130, -0.5, width + 0.5), 0xd9d2bb)
+  brush.polygon(patch(-30, 130, -curb_width, width + curb_width), 0xd9d2bb)
   brush.polygon(patch(-30, 130, 0, width), 0x666b76)
   brush.faded(0.16).polygon(patch(-reach, reach, 0, width), 0xfff3cf)
   for lane in 1..=far_lane {

@@ -3,6 +3,7 @@ import browser
 import ../game
 import ../rules/road { lane_middle }
 import ../scene/camera { distance_under, meters, scene_width }
+import ../scene/landscape { share_with_path }
 import ../scene/scene { Scenery, paint_scene }
 
 // A hidden tab gets no frames. A longer gap counts as this much, so the round waits for the player.
@@ -20,6 +21,7 @@ pub view Picture() {
   <canvas
     id="picture"
     class.guessing={game.play.phase == :guessing}
+    style.--share-with-path={share_with_path(game.play.level.far_lane)}
     role="img"
     aria-label="A mother duck and six ducklings, by a road that passes behind a hedge"
     on.pointerdown={press(event)}

@@ -5,6 +5,7 @@ import ../rules/play { Play }
 import ../rules/traffic { make_round }
 import ../scene/camera { Point, height_at, project, road_width }
 import ../scene/family { everyone, pose_of }
+import ../scene/landscape { pond_center }
 
 with test_tabs
 
@@ -165,4 +166,20 @@ test "they show from the start of a round, and again in the round after a report
     finish(tab)
     tab.focus("Start afresh")
   }
+}
+
+test "an upright phone crops all that it can, and then follows the ducks to the pond" {
+  set_time_limit(120s)
+  level = each(Level.dawn, Level.noon, Level.night)
+  screen = Screen { width: 390, height: 700 }
+  tab = open_road(level)
+  tab.resize(screen.width, screen.height)
+  watch(tab, 3s)
+  beyond_path = project(-2.0, road_width(level.far_lane) + 0.5)
+  expect out_of_sight(tab, screen, [beyond_path]) == [beyond_path]
+  tab.press("space")
+  skip_questions(tab)
+  wait(2s)
+  (x, y) = pond_center(level.far_lane)
+  expect out_of_sight(tab, screen, [(x - 122.0, y), (x + 122.0, y)]) == []
 }
