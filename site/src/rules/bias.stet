@@ -7,6 +7,9 @@ import ./vehicle { Build }
 // A pattern takes at least this many guesses about each build.
 pub const enough_guesses = 5
 
+// It's only an early sign until there are this many about each.
+pub const firm_guesses = 12
+
 // An error no larger than this is a fair hit, and leans neither way.
 const slack = 1000
 
@@ -67,4 +70,17 @@ pub fn finding(judgments: [Judgment]) -> Finding {
   if small.is_consistent(small.nearer) { return :small_nearer }
   if not small.is_consistent(small.farther) { return :no_pattern }
   if large.farther > large.count / 2 { :all_farther } else { :small_farther }
+}
+
+// Whether the finding has to be given as only an early sign.
+pub fn is_early_sign(judgments: [Judgment]) -> Bool {
+  spec fast = judgments.count(one => one.build == :small)
+  spec slow = judgments.count(one => one.build == :large)
+  claim result == (fast >= 5 and slow >= 5 and (fast < 12 or slow < 12))
+
+  // No verdict is given as firm on fewer than twelve guesses of either sort.
+  claim if finding(judgments) != :too_few and not result { fast >= 12 and slow >= 12 }
+
+  fewest = min(tally(judgments, :small).count, tally(judgments, :large).count)
+  enough_guesses <= fewest < firm_guesses
 }

@@ -1,6 +1,8 @@
 // The player's recent guesses, charted by how long each vehicle had been hidden.
 import ../journal
-import ../rules/bias { Finding, Judgment, Tally, enough_guesses, finding, tally }
+import ../rules/bias {
+  Finding, Judgment, Tally, enough_guesses, finding, firm_guesses, is_early_sign, tally,
+}
 import ../rules/span { Span }
 import ../rules/vehicle { Build }
 import ./ribbons { percent_along }
@@ -9,6 +11,7 @@ import ./units { meters }
 const times = Span { from: 0, to: 8000 }
 
 live conclusion = finding(journal.judgments)
+live is_early = is_early_sign(journal.judgments)
 
 table answer(found: Finding) -> Str {
   :too_few       => "It's too soon to say."
@@ -19,6 +22,7 @@ table answer(found: Finding) -> Str {
 }
 
 const question = "Do small, fast vehicles seem farther away to you?"
+const caveat = "It's only an early sign."
 
 pub view Conclusion() {
   <p class="conclusion muted">
@@ -26,6 +30,7 @@ pub view Conclusion() {
     <button class="link" on.click={Window.scroll_into_view("eye-chart")}>
       {answer(@conclusion)}
     </button>
+    if @is_early { " {caveat}" }
   </p>
 }
 
@@ -36,6 +41,9 @@ pub view EyeChart() {
       <p class="answer">
         <strong>{answer(@conclusion)}</strong>
         if @conclusion == :too_few { " It takes {enough_guesses} guesses of each sort." }
+        if @is_early {
+          " {caveat} A firm answer takes {firm_guesses} guesses of each sort."
+        }
       </p>
       <dl>
         for build in Build.all {
