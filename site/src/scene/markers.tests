@@ -82,3 +82,42 @@ test "the marker is painted with its nose at the distance that's recorded" {
   tab.click("It's there")
   expect_both_recorded(tab)
 }
+
+fn has_line_at(tab: BrowserTab, subject: Subject, distance: F64) -> Bool {
+  color = color_at(tab, project(distance, subject.across - 1.2))
+  min(color.r, min(color.g, color.b)) > 190
+}
+
+test "a guess is shown where the player put it, with a line from there to the truth" {
+  set_time_limit(120s)
+  tab = call_with(:slider)
+  for (subject, nose) in [(Subject.mini, 30), (Subject.van, 20)] {
+    put(tab, :slider, subject, nose)
+    tab.click("It's there")
+  }
+
+  // The van's label covers the far corner of the mini's nose, so this looks at the near one.
+  wait(250ms)
+  expect subject_at(tab, project(30.3, 3.7, up: 0.8)) == :mini and has_tail_at(tab, :mini, 33.6)
+  expect [29.3, 30.0, 34.0, 38.2, 38.9].filter(at => has_line_at(tab, :mini, at))
+    == [30.0, 34.0, 38.2]
+
+  // The faint van's nose is lost against the real one.
+  expect has_tail_at(tab, :van, 26)
+  expect [13.8, 14.5, 17.0, 20.0, 20.7].filter(at => has_line_at(tab, :van, at))
+    == [14.5, 17.0, 20.0]
+  expect_both_recorded(tab)
+}
+
+test "a guess that nothing overlaps is shown from its nose to its tail" {
+  set_time_limit(120s)
+  (placed, nose) = each((Subject.mini, 30), (Subject.van, 33))
+  tab = call_with(:slider)
+  for subject in Subject.all {
+    if subject == placed { put(tab, :slider, subject, nose) }
+    tab.click(if subject == placed { "It's there" } else { "No idea" })
+  }
+
+  wait(250ms)
+  expect has_nose_at(tab, placed, F64(nose)) and has_tail_at(tab, placed, F64(nose) + placed.length)
+}
