@@ -29,7 +29,7 @@ These are proved of the code in site/src/rules, for any traffic and any moment o
 - **All the ducklings are accounted for.** The roll call counts each of the six where it is. All wait until the mother sets off, which is within 3 s of the call. When a round ends, everyone is across, or nobody called and everyone is waiting. (brood.stet, crossing.stet, play.stet)
 - **Those rules hold of `Play`, which the page draws from,** in a replay or a wound-back still too. Starting uses up none of the 30 seconds. A play's call is about its own round, counts from the moment that it's made, and isn't changed by a second press, a guess or the passing of time. (play.stet)
 - **A call is judged rightly.** It's clean exactly if it was safe, and earns the timing star exactly if it's in the middle half of an opening. A bad one is blamed on a vehicle that was in the way, and is early or late by the time to the nearest opening. (outcome.stet, stars.stet)
-- **The verdict on small vehicles is true of the guesses that it's given.** A guess is measured against where its vehicle was at the call. The answer is yes exactly if small ones were consistently put too far away, as that's defined below, and what it adds about large ones is true of at least half of them. An answer counts as an early sign exactly if either sort has fewer than twelve guesses. (play.stet, bias.stet)
+- **The verdict on small vehicles is true of the guesses that it's given.** A guess is measured against where its vehicle was at the call. The answer is yes exactly if small ones were consistently put too far away, as that's defined below, and what it adds about large ones is true of at least half of them. It counts as an early sign exactly if each sort has at least five guesses, and either has fewer than twelve. (play.stet, bias.stet)
 
 It's also proved that no handler calls `journal.forget` until the player has said yes in a dialog. (app.stet)
 
@@ -41,7 +41,7 @@ These are only tested:
 - The marker and "Your guess" are painted at the distance that's recorded. That's read from the pixels, for a mini and a van at dawn.
 - The approach, the brood, the path and Go! are in sight until the call. That's measured on 134 screens, from 320 by 480 and 480 by 280 up, with two roads on each, and with all six on 390 by 700.
 - Each road's hedge is as long as its rules say. At dawn and at night, it's tall enough, and doesn't show where a vehicle is until the last guess is in.
-- The report and the chart both say so when an answer is an early sign, going by the guesses that are kept.
+- The report and the words beside the chart both mark an early sign, going by the guesses that are kept.
 - The diagram and the words give the right figures, and the diagram's axis fits the longest round.
 - Making up a round succeeds, and gives an opening of its level's length. The openings agree with a plain model.
 - A round is fair. Every vehicle can be seen before the hedge hides it, and has come into the picture at least a second before any call that it could spoil.
