@@ -17,6 +17,17 @@ It's written in Stet, whose pages are experimental, and has only been tried in C
 
 Each try has new traffic, unless the address ends in something like `?seed=7`. Your stars and guesses are saved in your browser as you go, even if you leave before the report.
 
+## The eye test
+
+On the roads, small vehicles are also the fast ones. "Eye test" tells size from speed, in 24 looks at one vehicle each, in Mill Road's near lane. Time freezes once the vehicle is behind the hedge, and you place it or skip it. The brood waits, and nothing shows the truth until the last look is over.
+
+- **A test** has six different distances, in whole meters from 12 to 30. Each gets one small vehicle and one large, each at 7 and at 11 m/s, and all six kinds appear. The marker starts at 8 m for three of the distances, and at 37 m for the others. Which three, the kinds, the paints and the order are all drawn without regard to the distance. `?seed=` fixes a new test, and doesn't change one that's been begun.
+- **Every vehicle is placed alike.** Its nose can go from 6.5 to 38 m, which is as far as the hedge hides a bus, and a drag holds it by the nose. On a road, a short vehicle can go farther back, and a drag holds the middle. Here, either would turn the same gesture into a bias.
+- **A pair** is two answered looks at one distance, which differ only in size, or only in speed. Each question is answered by its own pairs. It's too soon to say with fewer than five, and only an early sign with five to eleven. It's yes if the small or fast one was put over 1 m farther away in at least three pairs in four, and no if it was as often put over 1 m nearer.
+- **The average miss** counts near and far alike. "Last time" is the latest earlier finished test that had a guess. A test with no guess gives neither.
+- **Answers are saved as you go,** apart from the roads' stars and guesses, which a test never changes. "Eye test" offers to carry on from the first look that has no answer, or shows the result of a finished test. "Test again" goes straight to a new test's first look. "Start afresh" forgets the tests too, and goes back to Dawn.
+- The picture and the controls show together on every screen.
+
 ## The rules, and what's proved
 
 These are proved of the code in site/src/rules, for any traffic and any moment of calling.
@@ -53,7 +64,8 @@ Tests check when each sound is due, but nobody has listened to them.
 ## Where the brief was silent
 
 - Until the call, on every road and screen, the picture shows the whole approach, the brood, and the full width of the path across every lane, and Go! shows with it without scrolling. An upright phone crops the pond until the brood sets off, so that the traffic is as large as it can be, and a short screen gets a smaller picture.
-- If a vehicle is too near to stop, the mother holds the brood back, and it skids to a halt beyond their path. That's still a bad call.
+- If a vehicle is too near to stop, the mother holds the brood back, and it skids to a halt beyond their path. That's still a bad call. The report names the vehicle that kept her longest.
+- The diagram's lanes are tall enough to show a miss of 5 m, and a line joins each guess to the truth. No line crosses an opening's label.
 - A vehicle that has stopped stays there until the round ends, so none speeds up behind the hedge.
 - Queuing behind a vehicle that stopped for a duck counts as stopping for a duck, so long as the hedge has thinned. A queuing vehicle may still be moving when the round ends.
 - A duck is a point, though it's drawn much larger. So a close shave may look close.
