@@ -19,6 +19,9 @@ pub type Crossing { pub readonly round: Round, pub readonly call: Int, pub reado
     can_stop(vehicle, @call) or blocked_by(vehicle, @round.brood).to <= @departure
   }
   claim if @round.is_safe(@call) { @departure == @call }
+  claim @departure == @call or any vehicle in @round.traffic {
+    not can_stop(vehicle, @call) and blocked_by(vehicle, @round.brood).to == @departure
+  }
 
 fn can_stop(vehicle: Vehicle, time: Int) -> Bool {
   vehicle.distance_at(time) >= stop_line + braking_distance
@@ -38,6 +41,23 @@ pub fn Crossing.new(round: Round, call: Int) -> Crossing {
 }
 
 pub fn Crossing.is_clean(self) -> Bool { @round.is_safe(@call) }
+
+// The vehicle that kept the mother waiting longest, if she held the brood back.
+pub fn Crossing.held_back_for(self) -> Vehicle? {
+  claim (result is none) == (@departure == @call)
+
+  // It was too near to stop, and she got to its lane just as it had passed.
+  claim if result is some(vehicle) {
+    @round.traffic.has(vehicle)
+      and vehicle.distance_at(@call) < stop_line + braking_distance
+      and @round.brood.time_in(vehicle.lane, @departure).from == vehicle.passing().to
+  }
+
+  if @departure == @call { return none }
+  @round.traffic.first_where(
+    vehicle => not can_stop(vehicle, @call) and blocked_by(vehicle, @round.brood).to == @departure
+  )
+}
 
 pub fn Crossing.across(self, duck: Duck, time: Int) -> Int {
   @round.brood.across(duck, time - @departure)

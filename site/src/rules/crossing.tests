@@ -29,3 +29,13 @@ test "a driver also stops for a brood that was held back into its way" {
   expect not blocked_by(mini, round.brood).has(4900)
   expect Crossing(round, 4900).stop_of(mini) == 2000
 }
+
+test "of two vehicles that are too near to stop, the mother waits for the one that clears last" {
+  mini = Vehicle { kind: :mini, paint: :pink, lane: 1, speed: 10, arrival: 5450 }
+  traffic = each([mini, bus], [bus, mini])
+  round = Round(1, samples.family, traffic, span.Span { from: 20_000, to: 21_000 })
+  expect blocked_by(mini, round.brood).has(4900)
+  expect Crossing(round, 4900).held_back_for() == bus
+}
+
+expect [7000, 9000].all(call => Crossing(sample_round(), call).held_back_for() is none)

@@ -25,6 +25,11 @@ pub view Report() {
   <section class="note report">
     <h2>{headline(@outcome, is_last: @level.next() is none)}</h2>
     <p role="status">{explain(@outcome)}</p>
+    if game.play.crossing?.held_back_for() is some(vehicle) {
+      <p class="held-back">
+        "The mother held the brood back for the {vehicle.name()}, which was too near to stop."
+      </p>
+    }
     <Stars earned={stars_for(game.play)}/>
     <ul class="guesses">
       for guess in game.play.guesses key guess.vehicle { <li>{explain_guess(guess)}</li> }
