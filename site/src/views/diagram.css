@@ -1,6 +1,7 @@
-.diagram { --room: #9ad6a8; --hidden: #e2e0cf; }
+.diagram { --room: #9ad6a8; --hidden: #e2e0cf; --miss: #1238d8; }
+.legend .stroke::before { width: 4px; height: 1em; border-radius: 0; }
 
-/* The margins leave room for the lanes' names, the distances and the label on the call. */
+/* The margins leave room for the lanes' names, the distances and the openings' labels. */
 .plot { position: relative; margin: 1.5rem 2.4rem 0 4.4rem; font-size: 0.75rem; }
 .plot span { position: absolute; white-space: nowrap; pointer-events: none; }
 
@@ -14,7 +15,7 @@ h3 {
   white-space: nowrap;
 }
 
-.openings { position: relative; height: 26px; border-radius: 4px; background: #f3ecd9; }
+.openings { position: relative; height: 26px; margin-bottom: 38px; border-radius: 4px; background: #f3ecd9; }
 
 .opening {
   position: absolute;
@@ -30,10 +31,12 @@ h3 {
   white-space: nowrap;
 }
 
-.plot .opening span { top: 0; left: 100%; padding: 0 4px; line-height: 26px; pointer-events: auto; }
+/* These lie above the plot, where neither the call's line nor the replay's cursor reaches. */
+.plot .opening span { bottom: 100%; left: 50%; translate: -50%; line-height: 20px; pointer-events: auto; }
 .opening:hover { background: var(--primary); }
 
-.strip { position: relative; height: max(72px, 180px / var(--lanes)); margin-top: 18px; }
+/* A strip spans 100 m, so a miss of 5 m reaches well clear of its dot. */
+.strip { position: relative; height: 240px; margin-top: 18px; }
 svg { display: block; width: 100%; height: 100%; border-radius: 4px; background: #faf6e9; }
 line, polygon, rect { vector-effect: non-scaling-stroke; }
 
@@ -42,6 +45,11 @@ line, polygon, rect { vector-effect: non-scaling-stroke; }
 .room { fill: var(--room); }
 .brood { fill: var(--duckling); stroke: #7a5c00; }
 .path { stroke: #857b62; }
+
+.overlay { position: absolute; inset: 0; z-index: 1; background: none; pointer-events: none; }
+.halo { stroke: white; stroke-width: 8px; }
+.miss { stroke: var(--miss); stroke-width: 4px; }
+.truth { stroke: var(--miss); stroke-width: 16px; }
 .guess { stroke: var(--foreground); stroke-width: 9px; stroke-linecap: round; }
 
 polygon { stroke: #0007; }
@@ -61,8 +69,8 @@ polygon { stroke: #0007; }
 .axis { position: relative; height: 1.4rem; }
 .axis span { top: 2px; translate: -50%; }
 
-.call { position: absolute; top: -4px; bottom: 2.8rem; width: 2px; margin-left: -1px; background: var(--foreground); pointer-events: none; }
-.call span { bottom: 100%; translate: -50%; font-weight: 600; }
+.call { position: absolute; top: 0; bottom: 2.8rem; width: 2px; margin-left: -1px; background: #7d7563; pointer-events: none; }
+.call span { top: 30px; z-index: 1; translate: -50%; padding-inline: 3px; background: var(--paper); font-weight: 600; }
 
 .speeds { display: flex; flex-wrap: wrap; gap: 0.5rem 2rem; font-size: 0.85rem; }
 .speeds li { margin: 0; }

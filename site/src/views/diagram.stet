@@ -17,7 +17,7 @@ pub view Diagram() {
       <h2>"Time against distance"</h2>
       <Legend/>
     </header>
-    <div class="plot" style.--lanes={@play.round.far_lane + 1}>
+    <div class="plot">
       <Openings play={@play}/>
       for lane in reverse 0..=@play.round.far_lane { <Strip play={@play} lane={lane}/> }
       <div class="axis" aria-hidden="true">
@@ -48,6 +48,7 @@ view Legend() {
     <li style.--key="var(--duckling)">"Your brood"</li>
     <li style.--key="var(--hidden)">"Behind the hedge"</li>
     <li class="round" style.--key="var(--foreground)">"Your guess"</li>
+    <li class="stroke" style.--key="var(--miss)">"From there to the truth"</li>
   </ul>
 }
 
@@ -113,7 +114,7 @@ view Strip(play: Play, lane: Lane) {
     <svg
       role="img"
       aria-label="{@name}, with {@vehicles.size.with_noun("vehicle", "vehicles")}"
-      viewBox="{x_of(times.from)} {y_of(distances.to)} {x_of(times.length())} {-y_of(distances.length())}"
+      viewBox={view_box()}
       preserveAspectRatio="none"
     >
       <Block class="hedge" time={times} distance={@hidden}/>
@@ -132,8 +133,15 @@ view Strip(play: Play, lane: Lane) {
           if braked is some(points) { <polygon class="braked" points={points}/> }
         </g>
       }
-      <Marks play={play} lane={lane}/>
+      if play.crossing is some(crossing) {
+        <Block
+          class="brood"
+          time={play.round.brood.time_in(lane, crossing.departure)}
+          distance={Span { from: -4000, to: 4000 }}
+        />
+      }
     </svg>
+    <Guesses play={play} lane={lane}/>
     for vehicle in @vehicles key vehicle.arrival {
       time = vehicle.time_at(distances.to - vehicle.kind.length / 2)
       if time > times.from {
@@ -148,22 +156,23 @@ view Strip(play: Play, lane: Lane) {
   </div>
 }
 
-// What the player did in this lane.
-view Marks(play: Play, lane: Lane) {
-  <g>
-    if play.crossing is some(crossing) {
-      <Block
-        class="brood"
-        time={play.round.brood.time_in(lane, crossing.departure)}
-        distance={Span { from: -4000, to: 4000 }}
-      />
-    }
+// Every guess is made at the call, so these have a layer of their own, above the call's line.
+view Guesses(play: Play, lane: Lane) {
+  <svg class="overlay" aria-hidden="true" viewBox={view_box()} preserveAspectRatio="none">
     for guess in play.guesses key guess.vehicle {
       if guess.vehicle.lane != lane { continue }
       (x, y) = (x_of(guess.time), y_of(guess.distance))
+      truth = y_of(guess.vehicle.distance_at(guess.time))
+      <line class="halo" x1={x} y1={y} x2={x} y2={truth}/>
+      <line class="miss" x1={x} y1={y} x2={x} y2={truth}/>
+      <line class="truth" x1={x} y1={truth - 0.5} x2={x} y2={truth + 0.5}/>
       <line class="guess" x1={x} y1={y} x2={x} y2={y}/>
     }
-  </g>
+  </svg>
+}
+
+fn view_box() -> Text {
+  "{x_of(times.from)} {y_of(distances.to)} {x_of(times.length())} {-y_of(distances.length())}"
 }
 
 view Block(time: Span, distance: Span, ...rect) {

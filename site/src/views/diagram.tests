@@ -98,3 +98,55 @@ test "all that resting the mouse would tell is also written out, by lane" {
   expect hints == 13 and tab.count(css("main [title], main :has(> title)")) == hints
   expect not tab.overflows_horizontally(css("html"))
 }
+
+// The mini is 38.2 m away in the far lane, and the van is 14.5 m away in the near one.
+fn guess_both(tab: BrowserTab) {
+  watch(tab, 5s)
+  tab.press("space")
+  for guess in ["-30", "-20"] {
+    tab.type("Your guess", guess)
+    tab.press("enter")
+  }
+
+  finish(tab)
+}
+
+// Reads the two ends of a mark off its strip's own scale, the lower first.
+fn meters_spanned(tab: BrowserTab, lane: Lane, mark: Str) -> (F64, F64) {
+  [zero, _, eighty] = tab.bounding_boxes(css("[data-lane='{lane}'] .distance"))
+      .map(box => box.y + box.height / 2.0)
+    else panic("a strip has three distances")
+  box = tab.bounding_box(css("[data-lane='{lane}'] {mark}"))
+  scale = 80.0 / (zero - eighty)
+  (((zero - box.y - box.height) * scale).round_to(1), ((zero - box.y) * scale).round_to(1))
+}
+
+test "a line joins each dot to the truth, and a bar marks that end" {
+  set_time_limit(120s)
+  (width, height) = each((1280, 800), (390, 700))
+  tab = open_game()
+  tab.resize(width, height)
+  guess_both(tab)
+  expect [1, 0].map(lane => meters_spanned(tab, lane, ".miss")) == [(30.0, 38.2), (14.5, 20.0)]
+  expect [1, 0].map(lane => meters_spanned(tab, lane, ".truth")) == [(37.7, 38.7), (14.0, 15.0)]
+  expect [1, 0].map(lane => meters_spanned(tab, lane, ".guess")) == [(30.0, 30.0), (20.0, 20.0)]
+  expect extents(tab, ".miss") == [(5.0, 5.0), (5.0, 5.0)]
+}
+
+test "5 m is longer than a dot is wide in each of four lanes, and no line crosses a label" {
+  set_time_limit(120s)
+  (level, width) = each((Level.dawn, 1280), (Level.dawn, 320), (Level.night, 390))
+  tab = open_road(level)
+  tab.resize(width, 700)
+  cross_at(tab, 5s)
+  expect tab.bounding_boxes(css(".strip")).all(strip => strip.height * 5.0 / 100.0 > 9.0)
+  for time in [2400, 3500, 5000, 5400] {
+    tab.type("Wind the replay", "{time}")
+    boxes = tab.bounding_boxes(css(".opening span, .call, .cursor"))
+    (labels, lines) = (boxes[..boxes.size - 2], boxes[boxes.size - 2..])
+
+    // The lines begin below the labels, so that holds wherever they are.
+    expect labels.size >= 4
+      and labels.all(label => lines.all(line => label.y + label.height <= line.y))
+  }
+}
