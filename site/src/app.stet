@@ -78,8 +78,10 @@ view Page() {
       match @phase {
         :ready => <Welcome key={game.play.level}/>
         :watching => <Lookout/>
-        :guessing => if game.play.to_place.first() is some(vehicle) {
-          <Question key={vehicle} vehicle={vehicle}/>
+        :guessing => if game.query is some(query) {
+          <Question key={query.vehicle} query={query}>
+            "Time is frozen. Drag it, or use the arrow keys."
+          </Question>
         }
         :crossing => <UnderWay/>
         :over | :still => <Report/>

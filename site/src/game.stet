@@ -2,12 +2,15 @@
 import router
 import ./journal
 import ./rules/cues { cues_since }
+import ./rules/guess { road_query }
 import ./rules/level { Level }
 import ./rules/play { Play }
 import ./rules/traffic { make_round }
 import ./sound
 
 pub var play = new_play(:dawn)
+
+pub live query = @play.to_place.first().map(vehicle => road_query(vehicle, @play.level.hedge()))
 
 // Where the player has put the vehicle that's being asked about, if they've moved it.
 pub var marker: Int? = none
@@ -54,8 +57,7 @@ pub fn call() {
 }
 
 pub fn move_marker(distance: Int) {
-  vehicle = @play.to_place.first() else return
-  room = @play.level.hedge().hiding_places(vehicle)
+  room = @query?.room else return
   @marker = distance.clamp(room.from, room.to)
 }
 

@@ -1,8 +1,7 @@
 // The player's guesses, as they're made and once the truth is out.
-import ../rules/guess { Guess }
+import ../rules/guess { Guess, Query }
 import ../rules/road { lane_middle }
 import ../rules/sight { Hedge }
-import ../rules/vehicle { Vehicle }
 import ./brush { Brush, white }
 import ./bubble { Bubble, paint_bubble }
 import ./camera { meters, patch, project }
@@ -12,12 +11,13 @@ import ./vehicles { paint_vehicle }
 const fading_time = 900.0
 
 // `marker` is none until the player has moved it.
-pub fn paint_question(brush: Brush, hedge: Hedge, vehicle: Vehicle, marker: Int?) {
+pub fn paint_question(brush: Brush, hedge: Hedge, query: Query, marker: Int?) {
+  vehicle = query.vehicle
   (stretch, across) = (hedge.stretch(vehicle.lane), meters(lane_middle(vehicle.lane)))
   lane = patch(meters(stretch.from), meters(stretch.to), across - 1.5, across + 1.5)
   brush.faded(0.8).polygon(lane, 0x565b66)
   brush.faded(0.8).line(lane + [lane[0]], 1.5, white)
-  distance = marker else hedge.hiding_places(vehicle).to
+  distance = marker else query.start
   paint_vehicle(brush, vehicle, distance)
   roof = project(
     meters(distance + vehicle.kind.length / 2),

@@ -1,5 +1,6 @@
 // Puts the picture together, from the back to the front.
 import browser
+import ../rules/guess { Query }
 import ../rules/level { Level }
 import ../rules/play { Play }
 import ../rules/road { lane_width }
@@ -12,7 +13,7 @@ import ./markers { paint_guess, paint_question }
 import ./remarks { remarks_in }
 import ./hedge { paint_hedge }
 import ./landscape { paint_landscape }
-import ./roadway { paint_sighting, sightings }
+import ./roadway { Sighting, paint_sighting }
 import ./sky { sky_of }
 
 // The parts that never move have thousands of shapes, so they're painted once and kept.
@@ -55,6 +56,8 @@ pub fn paint_scene(
   canvas: HTMLCanvasElement,
   scenery: Scenery,
   play: Play,
+  traffic: [Sighting],
+  query: Query?,
   marker: Int?,
   clock: Int,
 ) {
@@ -62,7 +65,6 @@ pub fn paint_scene(
 
   // Whatever moves catches more light than the scenery, so that its color can be told at night.
   brush = brush_for(canvas, mix(sky_of(play.level).light, white, 0.65))
-  traffic = sightings(play, clock)
   paint_layer(brush, scenery.landscape, 1)
   paint_ducks(brush, play, clock, lane => lane > play.round.far_lane)
   for lane in reverse 0..=play.round.far_lane {
@@ -75,10 +77,7 @@ pub fn paint_scene(
 
   paint_layer(brush, scenery.hedge, if play.is_hedge_solid() { 1.0 } else { 0.22 })
   paint_ducks(brush, play, clock, lane => lane < 0)
-  if play.to_place.first() is some(vehicle) {
-    paint_question(brush.glowing(), play.level.hedge(), vehicle, marker)
-  }
-
+  if query is some(asked) { paint_question(brush.glowing(), play.level.hedge(), asked, marker) }
   if play.phase != :guessing {
     for guess in play.guesses { paint_guess(brush.glowing(), guess, play.now) }
   }

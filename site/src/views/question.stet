@@ -1,23 +1,23 @@
 // Asks where a hidden vehicle has got to.
 import ../game
-import ../rules/vehicle { Vehicle }
+import ../rules/guess { Query }
 import ./units { whole_meters }
 
-pub view Question(vehicle: Vehicle) {
-  live room = game.play.level.hedge().hiding_places(vehicle)
-  live distance = game.marker else @room.to
+// Its children say how to answer.
+pub view Question(query: Query, children: view()) {
+  live distance = game.marker else query.start
 
   <section class="note prompt">
-    <h2>"Where's the {vehicle.name()} now?"</h2>
-    <p>"Time is frozen. Drag it, or use the arrow keys."</p>
+    <h2>"Where's the {query.vehicle.name()} now?"</h2>
+    <p>children()</p>
     // The slider counts down toward the ducks, so that it runs the same way as the road.
     <input
       type="range"
       autofocus
       aria-label="Your guess"
       aria-valuetext="{whole_meters(@distance)} from the ducks"
-      min={-@room.to / 1000}
-      max={-@room.from / 1000}
+      min={-query.room.to / 1000}
+      max={-query.room.from / 1000}
       value={-@distance / 1000}
       on.input={game.move_marker(-value * 1000)}
       on.keydown.enter={game.confirm_guess()}

@@ -4,6 +4,7 @@ import ../game
 import ../rules/road { lane_middle }
 import ../scene/camera { distance_under, meters, scene_width }
 import ../scene/landscape { share_with_path }
+import ../scene/roadway { sightings }
 import ../scene/scene { Scenery, paint_scene }
 
 // A hidden tab gets no frames. A longer gap counts as this much, so the round waits for the player.
@@ -14,13 +15,13 @@ pub view Picture() {
 
   fn press(event: PointerEvent) {
     if event.button != 0 { return }
-    @is_dragging = game.play.phase == :guessing
+    @is_dragging = game.query is not none
     if @is_dragging { drag_marker(event) } else { game.call() }
   }
 
   <canvas
     id="picture"
-    class.guessing={game.play.phase == :guessing}
+    class.guessing={game.query is not none}
     style.--share-with-path={share_with_path(game.play.level.far_lane)}
     role="img"
     aria-label="A mother duck and six ducklings, by a road that passes behind a hedge"
@@ -35,10 +36,10 @@ pub view Picture() {
 }
 
 fn drag_marker(event: PointerEvent) {
-  vehicle = game.play.to_place.first() else return
+  query = game.query else return
   x = (event.x / event.width).clamp(0, 1) * scene_width
-  middle = distance_under(x, meters(lane_middle(vehicle.lane)))
-  game.move_marker((middle * 1000.0).to_int_clamped() - vehicle.kind.length / 2)
+  held = distance_under(x, meters(lane_middle(query.vehicle.lane)))
+  game.move_marker((held * 1000.0).to_int_clamped() - query.grip)
 }
 
 fn animate(canvas: HTMLCanvasElement) {
@@ -46,7 +47,8 @@ fn animate(canvas: HTMLCanvasElement) {
   var last_frame = await next_frame()
   var clock = 0
   loop {
-    paint_scene(canvas, scenery, game.shown, game.marker, clock)
+    traffic = sightings(game.shown, clock)
+    paint_scene(canvas, scenery, game.shown, traffic, game.query, game.marker, clock)
     frame = await next_frame()
     elapsed = (frame - last_frame).clamp(0, longest_frame)
     last_frame = frame
