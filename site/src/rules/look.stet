@@ -1,4 +1,5 @@
 // The eye test's looks. In each, one vehicle drives in behind the hedge, and time freezes.
+import json { Json }
 import random { Rng }
 import ./level { Level }
 import ./span { Span }
@@ -20,11 +21,14 @@ pub table Pace | speed: Speed {
   fast         | 11
 }
 
+pub Pace is Json
+
 type Truth = Int where 12_000 <= it <= 30_000
 
 // `distance` is where its nose is when time freezes, and `start` is where the marker begins.
 pub data Look { kind: Kind, paint: Paint, pace: Pace, distance: Truth, start: Int }
   where start == 8000 or start == 37_000
+pub Look is Json
 
 pub fn Look.vehicle(self) -> Vehicle {
   speed = @pace.speed

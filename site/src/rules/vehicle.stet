@@ -22,7 +22,10 @@ pub table Kind | label: Str | build: Build | length: Int | width: Int | slowest:
   bus        | "bus"        | :large | 10_000 | 2200 | 6  | 8
 }
 
+pub Kind is Json
+
 pub type Paint = red | orange | yellow | blue | purple | pink | white
+pub Paint is Json
 
 // `arrival` is when its nose is due at the middle of the ducks' path.
 pub data Vehicle { kind: Kind, paint: Paint, lane: Lane, speed: Speed, arrival: Int }
