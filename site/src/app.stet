@@ -4,9 +4,12 @@ import widgets/dialog
 import widgets/shortcuts { Command }
 import ./game
 import ./journal
+import ./sitting
 import ./sound
 import ./views/diagram { Diagram }
 import ./views/eye_chart { EyeChart }
+import ./views/eye_prompt { EyePrompt }
+import ./views/eye_result { EyeResult }
 import ./views/prompt { Lookout, UnderWay, Welcome }
 import ./views/question { Question }
 import ./views/replay { Caption }
@@ -15,15 +18,16 @@ import ./views/roads { Roads }
 import ./views/roll_call { RollCall }
 import ./views/stage { Picture }
 
-// No handler forgets the player's stars and guesses without asking first.
+// No handler forgets the player's stars, guesses or eye tests without asking first.
 claim before journal.forget() { dialog.confirm returned true }
+claim before sitting.forget() { dialog.confirm returned true }
 
 type Shortcut = go | skip
 
 // At other times, Space presses the main button, which has the focus.
 live commands: List<Command<Shortcut>> = match game.play.phase {
   :watching => [Command { id: Shortcut.go, label: "Go", keys: "space" }]
-  :guessing => [Command { id: Shortcut.skip, label: "No idea", keys: "escape" }]
+  _ if game.query is not none => [Command { id: Shortcut.skip, label: "No idea", keys: "escape" }]
   else => []
 }
 
@@ -38,11 +42,12 @@ action start_afresh() {
   skip if running
 
   if await dialog.confirm(
-    "Forget your stars and guesses?",
+    "Forget your stars, guesses and eye tests?",
     accept: "Forget them",
     is_destructive: true,
   ) {
     journal.forget()
+    sitting.forget()
     game.choose(:dawn)
   }
 }
@@ -69,29 +74,46 @@ view Page() {
         <Icon name={if sound.is_on { icons.volume_2 } else { icons.volume_x }}/>
       </button>
     </header>
-    <div class="stage" class.crossing={@phase == :crossing} class.over={@phase == :over}>
-      <div class="frame">
-        <Picture/>
-        <Caption/>
-        <RollCall play={game.shown}/>
-      </div>
-      match @phase {
-        :ready => <Welcome key={game.play.level}/>
-        :watching => <Lookout/>
-        :guessing => if game.query is some(query) {
-          <Question key={query.vehicle} query={query}>
-            "Time is frozen. Drag it, or use the arrow keys."
-          </Question>
-        }
-        :crossing => <UnderWay/>
-        :over | :still => <Report/>
-      }
-    </div>
+    if sitting.outcome is some(placings) {
+      <EyeResult placings={placings} last_miss={sitting.latest?.last_miss}/>
+    } else {
+      <Stage/>
+    }
     if @phase == :over {
       <Diagram/>
       <EyeChart/>
+    }
+    if @phase == :over or sitting.outcome is not none {
       <footer><button class="ghost" on.click={start_afresh()}>"Start afresh"</button></footer>
     }
     <dialog.ConfirmDialog/>
   </main>
+}
+
+view Stage() {
+  live phase = game.play.phase
+
+  <div
+    class="stage"
+    class.crossing={@phase == :crossing}
+    class.over={@phase == :over}
+    class.testing={sitting.is_open}
+  >
+    <div class="frame">
+      <Picture/>
+      <Caption/>
+      <RollCall play={game.shown}/>
+    </div>
+    match @phase {
+      :ready => if sitting.is_open { <EyePrompt/> } else { <Welcome key={game.play.level}/> }
+      :watching => <Lookout/>
+      :guessing => if game.query is some(query) {
+        <Question key={query.vehicle} query={query}>
+          "Time is frozen. Drag it, or use the arrow keys."
+        </Question>
+      }
+      :crossing => <UnderWay/>
+      :over | :still => <Report/>
+    }
+  </div>
 }

@@ -4,13 +4,19 @@ import ./journal
 import ./rules/cues { cues_since }
 import ./rules/guess { road_query }
 import ./rules/level { Level }
+import ./rules/look { test_road }
 import ./rules/play { Play }
 import ./rules/traffic { make_round }
+import ./sitting
 import ./sound
 
 pub var play = new_play(:dawn)
 
-pub live query = @play.to_place.first().map(vehicle => road_query(vehicle, @play.level.hedge()))
+pub live query = if sitting.is_open {
+  sitting.query
+} else {
+  @play.to_place.first().map(vehicle => road_query(vehicle, @play.level.hedge()))
+}
 
 // Where the player has put the vehicle that's being asked about, if they've moved it.
 pub var marker: Int? = none
@@ -27,11 +33,13 @@ pub fn stars_shown_on(level: Level) -> Int {
   if is_in_suspense { @stars_before_call } else { journal.best_on(level) }
 }
 
-// With "?seed=7" in the address, each road always has the same traffic.
-fn new_play(level: Level) -> Play {
-  seed = router.query("seed")?.to_int() else Random.below(1_000_000_000)
-  Play(level, make_round(level, seed))
+// With "?seed=7" in the address, each road always has the same traffic, and a new test the same
+// looks.
+fn new_seed() -> Int {
+  router.query("seed")?.to_int() else Random.below(1_000_000_000)
 }
+
+fn new_play(level: Level) -> Play { Play(level, make_round(level, new_seed())) }
 
 pub fn start() {
   sound.wake()
@@ -42,7 +50,16 @@ pub fn choose(level: Level) {
   @play = new_play(level)
   @replay = none
   @marker = none
+  sitting.leave()
 }
+
+// The test is taken beside a round that never starts, so the brood waits throughout.
+pub fn choose_eye_test() {
+  choose(test_road)
+  sitting.open()
+}
+
+pub fn begin_eye_test() { sitting.begin(new_seed()) }
 
 pub fn try_again() {
   choose(@play.level)
@@ -68,9 +85,10 @@ pub fn confirm_guess() {
 pub fn skip_guess() { answer(none) }
 
 fn answer(distance: Int?) {
+  @marker = none
+  if sitting.is_open { return sitting.answer(distance) }
   recorded = @play.guesses.size
   @play.answer(distance)
-  @marker = none
   journal.record(@play, @play.guesses[recorded..])
 }
 
@@ -79,6 +97,7 @@ pub fn replay_call(time: Int) { @replay = @play.rerun(time) }
 pub fn wind_to(time: Int) { @replay = @shown.still_at(time) }
 
 pub fn advance(elapsed: Size) {
+  sitting.advance(elapsed)
   if not @shown.is_running() { return }
   since = @shown.now
   if edit @replay is some(replay) { replay.advance(elapsed) } else { @play.advance(elapsed) }

@@ -1,6 +1,7 @@
 // The eye test's looks. In each, one vehicle drives in behind the hedge, and time freezes.
 import json { Json }
 import random { Rng }
+import ./guess { Query }
 import ./level { Level }
 import ./span { Span }
 import ./vehicle { Build, Kind, Paint, Speed, Vehicle }
@@ -10,7 +11,7 @@ pub const look_count = 24
 
 // Every vehicle's nose can be put anywhere that the hedge hides a bus. If short ones could go
 // farther back, pushing each to the end would look like a bias.
-pub const placing_room = Span { from: 6500, to: 38_000 }
+const placing_room = Span { from: 6500, to: 38_000 }
 
 // A vehicle gets here, just outside the picture, this long after its look begins.
 const entrance = 85_000
@@ -28,6 +29,7 @@ type Truth = Int where 12_000 <= it <= 30_000
 // `distance` is where its nose is when time freezes, and `start` is where the marker begins.
 pub data Look { kind: Kind, paint: Paint, pace: Pace, distance: Truth, start: Int }
   where start == 8000 or start == 37_000
+
 pub Look is Json
 
 pub fn Look.vehicle(self) -> Vehicle {
@@ -39,6 +41,14 @@ pub fn Look.vehicle(self) -> Vehicle {
 pub fn Look.nose_at(self, time: Int) -> Int { max(@distance, @vehicle().distance_at(time)) }
 
 pub fn Look.is_frozen_at(self, time: Int) -> Bool { @nose_at(time) == @distance }
+
+// A drag holds the nose. Held by their middles, a bus and a scooter that were dropped on one spot
+// would have their noses meters apart, which would look like a bias too.
+pub fn Look.query(self) -> Query {
+  claim result.room == Span { from: 6500, to: 38_000 } and result.grip == 0
+
+  Query { vehicle: @vehicle(), room: placing_room, start: @start, grip: 0 }
+}
 
 // A vehicle keeps its speed until time freezes. It's then at its true distance, with the hedge
 // reaching at least 5 m past each end of it, and there's room to put it there.

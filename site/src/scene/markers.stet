@@ -24,7 +24,8 @@ pub fn paint_question(brush: Brush, hedge: Hedge, query: Query, marker: Int?) {
     across,
     up: if vehicle.kind.build == :small { 2.6 } else { 4.0 },
   )
-  words = if marker is none { "Drag me →" } else { "Here?" }
+  hint = if query.start < query.room.middle() { "← Drag me" } else { "Drag me →" }
+  words = if marker is none { hint } else { "Here?" }
   paint_bubble(brush, Bubble { tip: roof, words, size: 0.85 })
 }
 

@@ -1,5 +1,6 @@
 // Everything that's on the road, and the marks that a bad call leaves there.
 import ../rules/braking { braking_distance }
+import ../rules/look { Look }
 import ../rules/play { Play }
 import ../rules/road { lane_middle }
 import ../rules/vehicle { Kind, Paint, Vehicle }
@@ -23,6 +24,12 @@ pub fn sightings(play: Play, clock: Int) -> List<Sighting> {
   }
 
   all.filter(seen => -32_000 < seen.distance < 110_000).sorted_by(seen => -seen.distance)
+}
+
+// A look's one vehicle. Once time has frozen, only its marker is painted.
+pub fn look_sightings(look: Look, time: Int) -> List<Sighting> {
+  if look.is_frozen_at(time) { return [] }
+  [Sighting { vehicle: look.vehicle(), distance: look.nose_at(time) }]
 }
 
 fn sight(play: Play, vehicle: Vehicle) -> Sighting {

@@ -77,7 +77,10 @@ pub fn paint_scene(
 
   paint_layer(brush, scenery.hedge, if play.is_hedge_solid() { 1.0 } else { 0.22 })
   paint_ducks(brush, play, clock, lane => lane < 0)
-  if query is some(asked) { paint_question(brush.glowing(), play.level.hedge(), asked, marker) }
+  if query is some(asked) {
+    paint_question(brush.glowing(), play.level.hedge(), asked, marker)
+  }
+
   if play.phase != :guessing {
     for guess in play.guesses { paint_guess(brush.glowing(), guess, play.now) }
   }

@@ -1,4 +1,5 @@
 // The player's recent guesses, charted by how long each vehicle had been hidden.
+import ../game
 import ../journal
 import ../rules/bias {
   Finding, Judgment, Tally, enough_guesses, finding, firm_guesses, is_early_sign, tally,
@@ -54,6 +55,8 @@ pub view EyeChart() {
       <p class="muted">
         "Eyes tend to take small for distant. It's one reason why people pull out in front of motorcycles."
       </p>
+      <p>"On the roads, size and speed go together. The eye test tells them apart."</p>
+      <div><button on.click={game.choose_eye_test()}>"Take the eye test"</button></div>
     </div>
     <Scatter judgments={journal.judgments}/>
   </section>

@@ -1,6 +1,8 @@
-// The day's roads, to choose from.
+// The day's roads, and the eye test, to choose from.
+import icons { Icon }
 import ../game
 import ../rules/level { Level }
+import ../sitting
 
 pub view Roads() {
   <nav aria-label="Roads">
@@ -8,12 +10,16 @@ pub view Roads() {
       stars = game.stars_shown_on(level)
       <button
         aria-label="{level.hour}, {stars.with_noun("star", "stars")}"
-        aria-pressed={level == game.play.level}
+        aria-pressed={level == game.play.level and not sitting.is_open}
         on.click={game.choose(level)}
       >
         {level.hour}
         <small>"{"★".repeat(stars)}{"☆".repeat(3 - stars)}"</small>
       </button>
     }
+    <button aria-pressed={sitting.is_open} on.click={game.choose_eye_test()}>
+      "Eye test"
+      <small><Icon name={icons.eye}/></small>
+    </button>
   </nav>
 }

@@ -4,8 +4,9 @@ import ../game
 import ../rules/road { lane_middle }
 import ../scene/camera { distance_under, meters, scene_width }
 import ../scene/landscape { share_with_path }
-import ../scene/roadway { sightings }
+import ../scene/roadway { look_sightings, sightings }
 import ../scene/scene { Scenery, paint_scene }
+import ../sitting
 
 // A hidden tab gets no frames. A longer gap counts as this much, so the round waits for the player.
 const longest_frame = 250
@@ -47,7 +48,11 @@ fn animate(canvas: HTMLCanvasElement) {
   var last_frame = await next_frame()
   var clock = 0
   loop {
-    traffic = sightings(game.shown, clock)
+    traffic = match sitting.viewing {
+      some(shown) => look_sightings(shown.look, shown.now)
+      none => sightings(game.shown, clock)
+    }
+
     paint_scene(canvas, scenery, game.shown, traffic, game.query, game.marker, clock)
     frame = await next_frame()
     elapsed = (frame - last_frame).clamp(0, longest_frame)
