@@ -28,10 +28,10 @@ fn count(index: Int) -> Text { "Look {index + 1} of {look_count}" }
 // `answered` is none unless a test has been begun.
 view Explanation(answered: Int?) {
   <section class="note prompt">
-    <h2>"Is it size or speed?"</h2>
+    <h2>"Size or speed?"</h2>
     <p>
-      "Watch {look_count} vehicles go behind the hedge. Each time it freezes, show where the nose "
-      "has got to. The truth comes at the end."
+      "Watch {look_count} vehicles go behind the hedge. When time freezes, show where each one's "
+      "nose is. The truth comes at the end."
     </p>
     <footer>
       <button class="primary" autofocus on.click={game.begin_eye_test()}>

@@ -6,6 +6,7 @@ import ../rules/traffic { make_round }
 import ../scene/camera { Point, height_at, project, road_width }
 import ../scene/family { everyone, pose_of }
 import ../scene/landscape { pond_center }
+import ../testing { looks, place, remember_looks, wait_for_question }
 
 with test_tabs
 
@@ -107,14 +108,24 @@ fn landmarks(level: Level, time: Size) -> List<Point> {
 }
 
 // What's wrong with the way that the page is laid out, if anything.
-fn layout_fault(tab: BrowserTab, screen: Screen, points: [Point]) -> Text? {
+fn layout_fault(
+  tab: BrowserTab,
+  screen: Screen,
+  points: [Point],
+  buttons: [Str] = ["Go!"],
+) -> Text? {
   if out_of_sight(tab, screen, points).first() is some((x, y)) {
     return "({x.round()}, {y.round()}) is out of sight"
   }
 
-  go = tab.bounding_box("Go!")
-  corners = [(go.x, go.y), (go.x + go.width, go.y + go.height)]
-  if not corners.all(corner => holds(screen.box(), corner)) { return "Go! is off the screen" }
+  for button in buttons {
+    box = tab.bounding_box(button)
+    corners = [(box.x, box.y), (box.x + box.width, box.y + box.height)]
+    if not corners.all(corner => holds(screen.box(), corner)) {
+      return "{button} is off the screen"
+    }
+  }
+
   if tab.overflows_horizontally(css("html")) { return "it scrolls sideways" }
   none
 }
@@ -133,20 +144,23 @@ fn screens_for(level: Level) -> List<Screen> {
   chosen
 }
 
+fn faults_on(tab: BrowserTab, screens: [Screen], points: [Point], buttons: [Str]) -> List<Text> {
+  var faults = List<Text>()
+  for screen in screens {
+    tab.resize(screen.width, screen.height)
+    fault = layout_fault(tab, screen, points, buttons: buttons) else continue
+    faults.push("{screen.width} by {screen.height}: {fault}")
+  }
+
+  faults
+}
+
 test "on every road and screen, the approach, the brood, the whole path and Go! show together" {
   set_time_limit(240s)
   level = each(Level.all)
   tab = open_road(level)
   watch(tab, 3s)
-  points = landmarks(level, 7500)
-  var faults = List<Text>()
-  for screen in screens_for(level) {
-    tab.resize(screen.width, screen.height)
-    fault = layout_fault(tab, screen, points) else continue
-    faults.push("{screen.width} by {screen.height}: {fault}")
-  }
-
-  expect faults == []
+  expect faults_on(tab, screens_for(level), landmarks(level, 7500), ["Go!"]) == []
 }
 
 // Pressing a button can scroll the page, and a report is long enough to be scrolled a long way.
@@ -182,4 +196,63 @@ test "an upright phone crops all that it can, and then follows the ducks to the 
   wait(2s)
   (x, y) = pond_center(level.far_lane)
   expect out_of_sight(tab, screen, [(x - 122.0, y), (x + 122.0, y)]) == []
+}
+
+// The approach, the waiting brood, and the hedge from its top to its foot.
+fn eye_test_landmarks() -> List<Point> {
+  var points = landmarks(:morning, 0)
+  for distance in [6.5, 15.0, 20.0, 25.0, 30.0, 40.0, 48.0] {
+    x = project(distance, 1.5).0
+    points.extend([(x, height_at(x, 6, up: 3.1)), (x, height_at(x, -1.8))])
+  }
+
+  points
+}
+
+const answer_buttons: List<Str> = ["Your guess", "It's there", "No idea"]
+
+test "on every screen, the eye test's picture and controls show together" {
+  set_time_limit(240s)
+  screens = screens_for(each(Level.dawn, Level.morning, Level.noon))
+  tab = open_game()
+
+  // No question is longer than one about a sports car.
+  index = looks.find_last_where(look => look.kind == :sports_car) else panic("every kind appears")
+  remember_looks(tab, index, _ => none)
+  tab.click("Eye test")
+  expect faults_on(tab, screens, eye_test_landmarks(), ["Carry on"]) == []
+  tab.click("Carry on")
+  wait_for_question(looks[index])
+  expect faults_on(tab, screens, eye_test_landmarks(), answer_buttons) == []
+}
+
+test "on a phone, they show at each question, and after a result has been scrolled through" {
+  set_time_limit(240s)
+  (width, height, first) = each((390, 700, 0), (320, 480, 22), (480, 280, 22))
+  (screen, points) = (Screen { width, height }, eye_test_landmarks())
+  tab = open_game()
+  tab.resize(width, height)
+  remember_looks(tab, first, _ => 20_000)
+  tab.click("Eye test")
+  tab.click("Carry on")
+  for look in looks[first..] {
+    expect layout_fault(tab, screen, points, buttons: []) is none
+    wait_for_question(look)
+    expect layout_fault(tab, screen, points, buttons: answer_buttons) is none
+    place(tab, 20_000)
+  }
+
+  expect not tab.overflows_horizontally(css("html"))
+  tab.focus("Start afresh")
+  tab.click("Test again")
+  expect layout_fault(tab, screen, points, buttons: []) is none
+  wait_for_question(looks[0])
+  expect layout_fault(tab, screen, points, buttons: answer_buttons) is none
+}
+
+test "beside the eye test's button, Night still shows its whole path and Go! on 320 by 480" {
+  tab = open_road(:night)
+  watch(tab, 3s)
+  screen = Screen { width: 320, height: 480 }
+  expect faults_on(tab, [screen], landmarks(:night, 7500), ["Go!", "Eye test"]) == []
 }
