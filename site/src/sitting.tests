@@ -31,6 +31,7 @@ test "a test is carried on after a round and a reload, and leaves the roads' jou
   expect text_of(tab, ".prompt h2") == "Look 11 of 24"
   take_looks(tab, 10, 24, look => small_too_far(look))
   expect text_of(tab, ".miss") == "Your average miss was 2.5 m."
+  expect text_of(tab, "[data-factor=size]").contains("in 12 of 12 pairs")
   expect tab.stored(:local, "journal") == journal
   tab.click("Dawn, 2 stars")
   watch(tab, 31s)

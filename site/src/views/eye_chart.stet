@@ -23,7 +23,7 @@ table answer(found: Finding) -> Str {
 }
 
 const question = "Do small, fast vehicles seem farther away to you?"
-const caveat = "It's only an early sign."
+pub const caveat = "It's only an early sign."
 
 pub view Conclusion() {
   <p class="conclusion muted">

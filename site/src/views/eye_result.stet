@@ -1,11 +1,21 @@
 // What came of the eye test.
 import ../game
-import ../rules/pairs { Placing, average_miss }
+import ../rules/pairs { Factor, Lean, Placing, Verdict, average_miss, verdict }
+import ./eye_chart { caveat }
 import ./units { meters }
 
 pub view EyeResult(placings: [Placing], last_miss: Int?) {
   // This takes the focus, and not the button, which one Enter too many would press.
   <section class="note eye-result" aria-label="Your eye test" tabindex="-1" autofocus>
+    <div class="answers">
+      for factor in Factor.all {
+        <Answer factor={factor} found={verdict(placings, factor)}/>
+      }
+      <p class="muted">
+        "A pair is two looks at the same distance that differ only in size, or only in speed. It "
+        "counts if you answered both."
+      </p>
+    </div>
     if average_miss(placings) is some(miss) {
       <p class="miss">
         "Your average miss was {meters(miss)}."
@@ -14,4 +24,39 @@ pub view EyeResult(placings: [Placing], last_miss: Int?) {
     }
     <footer><button class="primary" on.click={game.begin_eye_test()}>"Test again"</button></footer>
   </section>
+}
+
+table subject(factor: Factor) -> Str {
+  :size  => "small"
+  :speed => "fast"
+}
+
+table answer(lean: Lean) -> Str {
+  :too_few    => "It's too soon to say."
+  :farther    => "Yes."
+  :nearer     => "No, they seem nearer."
+  :no_pattern => "Not consistently."
+}
+
+view Answer(factor: Factor, found: Verdict) {
+  <div data-factor={factor.name}>
+    <h2>"Do {subject(factor)} vehicles seem farther away to you?"</h2>
+    <p class="answer">
+      <strong>{answer(found.lean)}</strong>
+      if found.is_early { " {caveat}" }
+    </p>
+    <p>{evidence(factor, found)}</p>
+  </div>
+}
+
+fn evidence(factor: Factor, found: Verdict) -> Text {
+  mean = found.mean_difference else return "There are no pairs to compare."
+  average = if mean.abs() < 50 {
+    "there was no difference"
+  } else {
+    "you put it {meters(mean.abs())} {if mean > 0 { "farther" } else { "nearer" }}"
+  }
+
+  "You put the {subject(factor)} one over 1 m farther away in {found.farther} of "
+    + "{found.pairs.with_noun("pair", "pairs")}. On average, {average}."
 }
