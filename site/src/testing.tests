@@ -47,3 +47,10 @@ pub fn remember_looks(tab: BrowserTab, count: Int, guess: fn(Look) -> Int?) {
 pub fn small_too_far(look: Look) -> Int {
   if look.kind.build == :small { look.distance + 5000 } else { look.distance }
 }
+
+pub fn show_result(guess: fn(Look) -> Int?) -> BrowserTab {
+  tab = open_game()
+  remember_looks(tab, 24, guess)
+  tab.click("Eye test")
+  tab
+}

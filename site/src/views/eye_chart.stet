@@ -64,13 +64,12 @@ pub view EyeChart() {
 
 fn describe(guesses: Tally) -> Text {
   mean = guesses.mean_error else return "No guesses yet."
-  average = if mean.abs() < 50 {
-    "spot on"
-  } else {
-    "{meters(mean.abs())} too {if mean > 0 { "far" } else { "near" }}"
-  }
+  "{guesses.farther} of {guesses.count} put over 1 m too far away. {describe_average(mean)}"
+}
 
-  "{guesses.farther} of {guesses.count} put over 1 m too far away. On average, {average}."
+pub fn describe_average(error: Int) -> Text {
+  if error.abs() < 50 { return "On average, spot on." }
+  "On average, {meters(error.abs())} too {if error > 0 { "far" } else { "near" }}."
 }
 
 view Scatter(judgments: [Judgment]) {

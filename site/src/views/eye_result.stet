@@ -2,6 +2,7 @@
 import ../game
 import ../rules/pairs { Factor, Lean, Placing, Verdict, average_miss, verdict }
 import ./eye_chart { caveat }
+import ./truth_chart { TruthChart }
 import ./units { meters }
 
 pub view EyeResult(placings: [Placing], last_miss: Int?) {
@@ -16,6 +17,7 @@ pub view EyeResult(placings: [Placing], last_miss: Int?) {
         "counts if you answered both."
       </p>
     </div>
+    <TruthChart placings={placings}/>
     if average_miss(placings) is some(miss) {
       <p class="miss">
         "Your average miss was {meters(miss)}."

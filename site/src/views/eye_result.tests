@@ -1,8 +1,7 @@
 import test_tabs { BrowserTab, css }
 import ../playing { open_game, text_of }
-import ../rules/look { Look }
 import ../testing {
-  looks, remember_looks, small_too_far, start_test, take_looks, wait_for_question,
+  looks, remember_looks, show_result, small_too_far, start_test, take_looks, wait_for_question,
 }
 
 with test_tabs
@@ -22,13 +21,6 @@ const level = "there was no difference"
 const no_pattern = "Not consistently."
 const too_soon = "It's too soon to say."
 const no_pairs = "There are no pairs to compare."
-
-fn show_result(guess: fn(Look) -> Int?) -> BrowserTab {
-  tab = open_game()
-  remember_looks(tab, 24, guess)
-  tab.click("Eye test")
-  tab
-}
 
 test "putting all 24 vehicles at 20 m shows no bias" {
   set_time_limit(240s)
