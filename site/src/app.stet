@@ -22,6 +22,9 @@ import ./views/stage { Picture }
 claim before journal.forget() { dialog.confirm returned true }
 claim before sitting.forget() { dialog.confirm returned true }
 
+// Nothing that's done in the eye test reaches the roads' stars or guesses.
+claim before journal.record(_, _) { not sitting.is_open }
+
 type Shortcut = go | skip
 
 // At other times, Space presses the main button, which has the focus.

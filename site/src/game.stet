@@ -12,6 +12,9 @@ import ./sound
 
 pub var play = new_play(:dawn)
 
+// The brood waits for as long as the eye test shows.
+tested claim if sitting.is_open { @play.phase == :ready and @replay is none }
+
 pub live query = if sitting.is_open {
   sitting.query
 } else {
@@ -67,7 +70,7 @@ pub fn try_again() {
 }
 
 pub fn call() {
-  if not @play.can_call() { return }
+  if sitting.is_open or not @play.can_call() { return }
   @stars_before_call = journal.best_on(@play.level)
   @play.call()
   journal.record(@play, [])
