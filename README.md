@@ -25,8 +25,8 @@ On the roads, small vehicles are also the fast ones. "Eye test" tells size from 
 - **Every vehicle is placed alike.** Its nose can go from 6.5 to 38 m, which is as far as the hedge hides a bus, and a drag holds it by the nose. On a road, a short vehicle can go farther back, and a drag holds the middle. Here, either would turn the same gesture into a bias.
 - **A pair** is two answered looks at one distance, which differ only in size, or only in speed. Each question is answered by its own pairs. It's too soon to say with fewer than five, and only an early sign with five to eleven. It's yes if the small or fast one was put over 1 m farther away in at least three pairs in four, and no if it was as often put over 1 m nearer.
 - **The average miss** counts near and far alike. "Last time" is the latest earlier finished test that had a guess. A test with no guess gives neither.
-- **Answers are saved as you go,** apart from the roads' stars and guesses, which a test never changes. "Eye test" offers to carry on from the first look that has no answer, or shows the result of a finished test. "Test again" goes straight to a new test's first look. "Start afresh" forgets the tests too, and goes back to Dawn.
-- The picture and the controls show together on every screen.
+- **Answers are saved as you go,** apart from the roads' stars and guesses, which a test never changes. "Eye test" offers to carry on from the first look that has no answer, or shows the result of a finished test. "Test again" goes straight to a new test's first look. "Start afresh" forgets the tests too, and goes back to Dawn. If two tabs show the same look, the first answer counts.
+- **The picture and the controls** show together on every screen.
 
 ## The rules, and what's proved
 
@@ -41,10 +41,15 @@ These are proved of the code in site/src/rules, for any traffic and any moment o
 - **Those rules hold of `Play`, which the page draws from,** in a replay or a wound-back still too. Starting uses up none of the 30 seconds. A play's call is about its own round, counts from the moment that it's made, and isn't changed by a second press, a guess or the passing of time. (play.stet)
 - **A call is judged rightly.** It's clean exactly if it was safe, and earns the timing star exactly if it's in the middle half of an opening. A bad one is blamed on a vehicle that was in the way, and is early or late by the time to the nearest opening. (outcome.stet, stars.stet)
 - **The verdict on small vehicles is true of the guesses that it's given.** A guess is measured against where its vehicle was at the call. The answer is yes exactly if small ones were consistently put too far away, as that's defined below, and what it adds about large ones is true of at least half of them. It counts as an early sign exactly if each sort has at least five guesses, and either has fewer than twelve. (play.stet, bias.stet)
+- **The mother is held back for the vehicle that's named.** One is named exactly if she waited. It was too near to stop, and she gets to its lane just as it has passed. (crossing.stet)
+- **The eye test's answers can't invent a bias.** If every recorded guess is the same, or has the same error, neither answer is yes or no, whichever looks were skipped. Every look gives its marker the same room and the same grip. That a gesture then records the same place is only tested. (pairs.stet, look.stet)
+- **Each answer is true of its pairs,** as are its counts and its early sign. Finding the pairs, and the averages, are only tested. (pairs.stet)
+- **A look's vehicle keeps its speed until time freezes,** which it does within 12 s, with the hedge reaching at least 5 m past each end of the vehicle. (look.stet)
+- **An answer is kept for the look that it was about,** and changes no other. An unfinished test is carried on unchanged, and has no result until its last look is over. (eye_test.stet)
 
-It's also proved that no handler calls `journal.forget` until the player has said yes in a dialog. (app.stet)
+It's also proved that no handler calls `journal.forget` or `sitting.forget` until the player has said yes in a dialog, and that none calls `journal.record`, which saves the roads' stars and guesses, while the eye test shows. (app.stet)
 
-The proofs cover calls that return, so they say nothing of times large enough to overflow. They stop at `Play`: none is about which play is shown, the clock that drives it, or what's painted. Some ranges are checked at run time instead, such as that the planner's opening and a replay's call lie within the 30 seconds, and that a saved journal makes sense.
+The proofs cover calls that return, so they say nothing of times large enough to overflow. They stop at `Play` and `EyeTest`: none is about which play or look is shown, the clock that drives it, or what's painted. Some ranges are checked at run time instead, such as that the planner's opening and a replay's call lie within the 30 seconds, and that a saved journal or eye test makes sense.
 
 These are only tested:
 
@@ -54,6 +59,10 @@ These are only tested:
 - Each road's hedge is as long as its rules say. At dawn and at night, it's tall enough, and doesn't show where a vehicle is until the last guess is in.
 - The report and the words beside the chart both mark an early sign, going by the guesses that are kept.
 - The diagram and the words give the right figures, and the diagram's axis fits the longest round.
+- The diagram joins each guess to the truth, and its lines begin below the openings' labels. That's measured from the shapes, so only a look at the page shows that the joining line stands out.
+- An eye test has the looks that its rules give, on generated seeds. Over 2,000 seeds, no place in the order, paint, kind or marker's start goes with a longer or shorter average distance. Its pairs agree with a plain model.
+- During a look, the brood waits, the vehicle is painted at its speed, and neither the words nor the picture show where it is once it's hidden. The pixels are read for a van.
+- The eye test's picture and controls are in sight on the same 134 screens. Its result's words, its chart, "Last time" and carrying on are read back from the page.
 - Making up a round succeeds, and gives an opening of its level's length. The openings agree with a plain model.
 - A round is fair. Every vehicle can be seen before the hedge hides it, and has come into the picture at least a second before any call that it could spoil.
 - Vehicles don't run into each other, and every duck stays in the picture.
@@ -70,11 +79,11 @@ Tests check when each sound is due, but nobody has listened to them.
 - Queuing behind a vehicle that stopped for a duck counts as stopping for a duck, so long as the hedge has thinned. A queuing vehicle may still be moving when the round ends.
 - A duck is a point, though it's drawn much larger. So a close shave may look close.
 - When time runs out, Try again ignores presses for 1.5 s, so that a late call doesn't throw the diagram away.
-- The timing of a call can't say which vehicle was misjudged, so the game asks. "Consistently farther" means that at least three in four guesses were over a meter too far, once there are five about each sort of vehicle. Small ones are singled out only if no more than half of the large ones were put too far away. It's a game and not an experiment: size and speed go together here, and the marker starts at the far end of the hedge, which may pull guesses that way.
+- The timing of a call can't say which vehicle was misjudged, so the game asks. "Consistently farther" means that at least three in four guesses were over a meter too far, once there are five about each sort of vehicle. Small ones are singled out only if no more than half of the large ones were put too far away. The roads are a game and not an experiment: size and speed go together there, and the marker starts at the far end of the hedge, which may pull guesses that way.
 - A firm answer takes twelve guesses of each sort, among the 40 that are kept. With at least five of each but fewer than twelve of either, the answer is followed by "It's only an early sign."
 
 ## The code
 
-In site/src, rules/ has no vars or views, scene/ paints the canvas, and views/ has the controls and the diagrams. game.stet holds the round, and journal.stet what's saved.
+In site/src, rules/ has no vars or views, scene/ paints the canvas, and views/ has the controls and the diagrams. game.stet holds the round, journal.stet what's saved of the roads, and sitting.stet the eye test.
 
-The page uses Stet's look, icons, dialog and shortcuts. It leaves out extra/data_table, since the guesses are a chart and two sentences; tabs, since choosing a road ends the round, which an arrow key shouldn't do; and tooltips, since the only hints are the SVG titles of the diagram's ribbons, which a list below it repeats.
+The page uses Stet's look, icons, dialog and shortcuts. It leaves out extra/data_table, since the guesses are charts, each with a short key and nothing to sort; tabs, since choosing a road ends the round, which an arrow key shouldn't do; and tooltips, since the only hints are the SVG titles of the diagram's ribbons, which a list below it repeats.
