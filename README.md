@@ -25,7 +25,7 @@ On the roads, small vehicles are also the fast ones. "Eye test" tells size from 
 - **Every vehicle is placed alike.** Its nose can go from 6.5 to 38 m, which is as far as the hedge hides a bus, and a drag holds it by the nose. On a road, a short vehicle can go farther back, and a drag holds the middle. Here, either would turn the same gesture into a bias.
 - **A pair** is two answered looks at one distance, which differ only in size, or only in speed. Each question is answered by its own pairs. It's too soon to say with fewer than five, and only an early sign with five to eleven. It's yes if the small or fast one was put over 1 m farther away in at least three pairs in four, and no if it was as often put over 1 m nearer.
 - **The average miss** counts near and far alike. "Last time" is the latest earlier finished test that had a guess. A test with no guess gives neither.
-- **Answers are saved as you go,** apart from the roads' stars and guesses, which a test never changes. "Eye test" offers to carry on from the first look that has no answer, or shows the result of a finished test. "Test again" goes straight to a new test's first look. "Start afresh" forgets the tests too, and goes back to Dawn. If two tabs show the same look, the first answer counts.
+- **Answers are saved as you go,** separately from the roads' stars and guesses, which a test never changes. "Eye test" offers to carry on from the first look that has no answer, or shows the result of a finished test. "Test again" goes straight to a new test's first look. "Start afresh" forgets the tests too, and goes back to Dawn. If two tabs show the same look, the first answer counts.
 - **The picture and the controls** show together on every screen.
 
 ## The rules, and what's proved

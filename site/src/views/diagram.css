@@ -1,8 +1,8 @@
 .diagram { --room: #9ad6a8; --hidden: #e2e0cf; --miss: #1238d8; }
 .legend .stroke::before { width: 4px; height: 1em; border-radius: 0; }
 
-/* The margins leave room for the lanes' names, the distances and the openings' labels. */
-.plot { position: relative; margin: 1.5rem 2.4rem 0 4.4rem; font-size: 0.75rem; }
+/* The margins leave room for the lanes' names, the distances, the slider and the openings' labels. */
+.plot { position: relative; margin: 2.8rem 2.4rem 0 4.4rem; font-size: 0.75rem; }
 .plot span { position: absolute; white-space: nowrap; pointer-events: none; }
 
 h3 {
@@ -69,7 +69,7 @@ polygon { stroke: #0007; }
 .axis { position: relative; height: 1.4rem; }
 .axis span { top: 2px; translate: -50%; }
 
-.call { position: absolute; top: 0; bottom: 2.8rem; width: 2px; margin-left: -1px; background: #7d7563; pointer-events: none; }
+.call { position: absolute; top: 0; bottom: 1.4rem; width: 2px; margin-left: -1px; background: #7d7563; pointer-events: none; }
 .call span { top: 30px; z-index: 1; translate: -50%; padding-inline: 3px; background: var(--paper); font-weight: 600; }
 
 .speeds { display: flex; flex-wrap: wrap; gap: 0.5rem 2rem; font-size: 0.85rem; }

@@ -18,6 +18,7 @@ pub view Diagram() {
       <Legend/>
     </header>
     <div class="plot">
+      <Scrubber/>
       <Openings play={@play}/>
       for lane in reverse 0..=@play.round.far_lane { <Strip play={@play} lane={lane}/> }
       <div class="axis" aria-hidden="true">
@@ -25,7 +26,6 @@ pub view Diagram() {
           <span style.left="{percent_along(times, time)}%">"{time / 1000} s"</span>
         }
       </div>
-      <Scrubber/>
       if @play.crossing is some(crossing) {
         <div class="call" style.left="{percent_along(times, crossing.call)}%">
           <span>"Your call, {seconds(crossing.call)}"</span>

@@ -142,11 +142,19 @@ test "5 m is longer than a dot is wide in each of four lanes, and no line crosse
   expect tab.bounding_boxes(css(".strip")).all(strip => strip.height * 5.0 / 100.0 > 9.0)
   for time in [2400, 3500, 5000, 5400] {
     tab.type("Wind the replay", "{time}")
-    boxes = tab.bounding_boxes(css(".opening span, .call, .cursor"))
-    (labels, lines) = (boxes[..boxes.size - 2], boxes[boxes.size - 2..])
+    labels = tab.bounding_boxes(css(".opening span"))
+    lines = tab.bounding_boxes(css(".call, .cursor"))
 
     // The lines begin below the labels, so that holds wherever they are.
     expect labels.size >= 4
       and labels.all(label => lines.all(line => label.y + label.height <= line.y))
   }
+}
+
+test "four tall lanes don't come between the picture and the slider that winds it" {
+  tab = open_road(:night)
+  tab.resize(1280, 800)
+  cross_at(tab, 5s)
+  slider = tab.bounding_box("Wind the replay")
+  expect slider.y + slider.height - tab.bounding_box(css("canvas")).y < 700.0
 }

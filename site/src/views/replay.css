@@ -1,9 +1,10 @@
-.scrubber { height: 1.4rem; max-width: 100%; }
+/* It lies above the lanes, which are tall, so that the picture can be seen while it's wound. */
+.scrubber { position: absolute; bottom: calc(100% + 20px); height: 1.4rem; max-width: 100%; }
 
 /* The middle of its thumb, and not the edge, should reach each end. */
 input { display: block; width: calc(100% + 16px); max-width: none; height: 100%; min-height: 0; margin: 0 -8px; }
 
-.cursor { position: absolute; top: 0; bottom: 1.2rem; border-left: 1px dashed var(--primary); pointer-events: none; }
+.cursor { position: absolute; z-index: 1; top: 0; bottom: 1.4rem; border-left: 1px dashed var(--primary); pointer-events: none; }
 
 .caption {
   position: absolute;
