@@ -17,6 +17,16 @@ It's written in Stet, whose pages are experimental, and has only been tried in C
 
 Each try has new traffic, unless the address ends in something like `?seed=7`. Your stars and guesses are saved in your browser as you go, even if you leave before the report.
 
+## Slow
+
+"Slow", beside Sound, plays a road at half pace. The S key presses it too, at any time, and its box is ticked while it's on. It's off at first and is remembered like Sound, so "Start afresh" leaves it alone.
+
+- **All that happens on a road is slowed:** the traffic, the brood, the countdown, the crossing and any replay. So are the vehicles that drive by before Start, the pause that shows the truth after a guess, and an upright phone's pan to the pond. Pressing it changes the pace from that moment, and nothing jumps.
+- **Every figure stays in the road's own seconds.** The countdown starts at 30, though it takes a minute. The same call on the same traffic gives the same report, diagram and stars, and they count as usual.
+- **Each sound comes when its event does,** at its usual pitch and length.
+- **The eye test always runs at full pace,** so that one result compares with the next. Slow can be pressed there, and takes effect on the next road.
+- **Clicking it leaves the focus where it was,** so that Space and the arrow keys go on working.
+
 ## The eye test
 
 On the roads, small vehicles are also the fast ones. "Eye test" tells size from speed, in 24 looks at one vehicle each, in Mill Road's near lane. Time freezes once the vehicle is behind the hedge, and you place it or skip it. The brood waits, and nothing shows the truth until the last look is over.
@@ -72,13 +82,14 @@ Tests check when each sound is due, but nobody has listened to them.
 
 ## Where the brief was silent
 
-- Until the call, on every road and screen, the picture shows the whole approach, the brood, and the full width of the path across every lane, and Go! shows with it without scrolling. An upright phone crops the pond until the brood sets off, so that the traffic is as large as it can be, and a short screen gets a smaller picture.
+- Until the call, on every road and screen, the picture shows the whole approach, the brood, and the full width of the path across every lane, and Go!, Slow and Sound show with it without scrolling. An upright phone crops the pond until the brood sets off, so that the traffic is as large as it can be, and a short screen gets a smaller picture.
+- On every screen, a road's question shows with the picture, the slider, "It's there" and "No idea", without scrolling.
 - If a vehicle is too near to stop, the mother holds the brood back, and it skids to a halt beyond their path. That's still a bad call. The report names the vehicle that kept her longest.
 - The diagram's lanes are tall enough to show a miss of 5 m, and a line joins each guess to the truth. No line crosses an opening's label.
 - A vehicle that has stopped stays there until the round ends, so none speeds up behind the hedge.
 - Queuing behind a vehicle that stopped for a duck counts as stopping for a duck, so long as the hedge has thinned. A queuing vehicle may still be moving when the round ends.
 - A duck is a point, though it's drawn much larger. So a close shave may look close.
-- When time runs out, Try again ignores presses for 1.5 s, so that a late call doesn't throw the diagram away.
+- When time runs out, Try again ignores presses for 1.5 real seconds, with Slow on or off, so that a late call doesn't throw the diagram away.
 - The timing of a call can't say which vehicle was misjudged, so the game asks. "Consistently farther" means that at least three in four guesses were over a meter too far, once there are five about each sort of vehicle. Small ones are singled out only if no more than half of the large ones were put too far away. The roads are a game and not an experiment: size and speed go together there, and the marker starts at the far end of the hedge, which may pull guesses that way.
 - A firm answer takes twelve guesses of each sort, among the 40 that are kept. With at least five of each but fewer than twelve of either, the answer is followed by "It's only an early sign."
 
