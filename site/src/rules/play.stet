@@ -230,3 +230,16 @@ pub proof fn culprits_have_stopped(play: Play, crossing: Crossing, vehicle: Vehi
 
   alarmed_vehicles_come_to_rest(crossing, vehicle, play.now)
 }
+
+// Slow changes only how the road's time is cut into frames, and that leaves no trace in a play. So
+// the same call, by the road's clock, has the same report, diagram and stars at either pace.
+pub proof fn frames_leave_no_trace(play: Play, first: Size, second: Size) {
+  require Size.of(first + second) is not none
+
+  claim advanced(advanced(play, first), second) == advanced(play, first + second)
+}
+
+fn advanced(take play: Play, elapsed: Size) -> Play {
+  play.advance(elapsed)
+  play
+}
