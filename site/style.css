@@ -31,7 +31,16 @@ main {
 }
 
 main > header { display: flex; flex-wrap: wrap; align-items: center; justify-content: space-between; gap: 0.5rem; }
+main > header h1 { flex: 1; }
 main > footer { text-align: center; }
+
+.slow { gap: 0.25rem; padding-inline: 0.45rem; }
+
+/* The title makes room for Slow and Sound, since a third row would push Go! off the screen. */
+@media (width < 360px) {
+  h1 { font-size: 1.15rem; }
+  .slow { font-size: 0.85rem; }
+}
 
 .stage { position: relative; display: grid; grid-template-columns: minmax(0, 1fr); gap: 0.75rem; }
 .frame, .note { border-radius: 16px; background: var(--paper); box-shadow: var(--lift); }
@@ -71,6 +80,7 @@ main > footer { text-align: center; }
   .frame { container-type: inline-size; }
   .stage:not(.over) canvas { width: calc(100% / var(--share-with-path)); max-width: max(240px, var(--widest-picture)); margin-inline: auto; }
   .stage.crossing canvas { translate: min(0px, 100cqw - 100%); transition: translate 1s 0.8s; }
+  .stage.crossing.slowed canvas { transition: translate 2s 1.6s; }
   .prompt footer .primary { flex: 1; min-height: 3.4rem; }
 }
 

@@ -5,6 +5,7 @@ import widgets/shortcuts { Command }
 import ./game
 import ./journal
 import ./sitting
+import ./slow
 import ./sound
 import ./views/diagram { Diagram }
 import ./views/eye_chart { EyeChart }
@@ -25,19 +26,22 @@ claim before sitting.forget() { dialog.confirm returned true }
 // Nothing that's done in the eye test reaches the roads' stars or guesses.
 claim before journal.record(_, _) { not sitting.is_open }
 
-type Shortcut = go | skip
+type Shortcut = go | skip | slow
 
 // At other times, Space presses the main button, which has the focus.
-live commands: List<Command<Shortcut>> = match game.play.phase {
+live phase_commands: List<Command<Shortcut>> = match game.play.phase {
   :watching => [Command { id: Shortcut.go, label: "Go", keys: "space" }]
   _ if game.query is not none => [Command { id: Shortcut.skip, label: "No idea", keys: "escape" }]
   else => []
 }
 
+live commands = @phase_commands + [Command { id: Shortcut.slow, label: "Slow", keys: "s" }]
+
 fn run(shortcut: Shortcut) {
   match shortcut {
     :go => game.call()
     :skip => game.skip_guess()
+    :slow => slow.toggle()
   }
 }
 
@@ -68,6 +72,17 @@ view Page() {
     <header>
       <h1>"Ducklings " <em>"and the"</em> " Hedge"</h1>
       <Roads/>
+      <button
+        class="ghost slow"
+        aria-pressed={slow.is_on}
+        aria-keyshortcuts="S"
+        on.click={slow.toggle()}
+        // This leaves the focus where it is, or the next Space would turn Slow off again.
+        on.mousedown={event.prevent_default()}
+      >
+        <Icon name={if slow.is_on { icons.square_check_big } else { icons.square }}/>
+        "Slow"
+      </button>
       <button
         class="ghost icon"
         aria-label="Sound"
@@ -100,6 +115,7 @@ view Stage() {
     class="stage"
     class.crossing={@phase == :crossing}
     class.over={@phase == :over}
+    class.slowed={game.is_slowed}
     class.testing={sitting.is_open}
   >
     <div class="frame">

@@ -8,12 +8,16 @@ import ./rules/look { test_road }
 import ./rules/play { Play }
 import ./rules/traffic { make_round }
 import ./sitting
+import ./slow
 import ./sound
 
 pub var play = new_play(:dawn)
 
 // The brood waits for as long as the eye test shows.
 tested claim if sitting.is_open { @play.phase == :ready and @replay is none }
+
+// The eye test is never slowed, so that one result compares with the next.
+pub live is_slowed = slow.is_on and not sitting.is_open
 
 pub live query = if sitting.is_open {
   sitting.query

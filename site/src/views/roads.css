@@ -1,4 +1,4 @@
-nav { display: flex; gap: 0.25rem; margin-left: auto; }
+nav { display: flex; gap: 0.25rem; }
 
 button {
   flex: auto;
@@ -18,13 +18,18 @@ small :global(svg) { display: block; width: 1.2em; height: 1.2em; }
 button:hover { background: var(--paper); }
 button[aria-pressed="true"] { background: var(--primary); color: white; }
 
-@media (width < 900px) {
+/* The header has to stay on one row, and a short screen's page is narrow however wide the screen is. */
+@media (width < 1000px) or (height < 520px) {
   button { padding-inline: 0.45rem; }
+}
+
+@media (width < 900px) or (height < 520px) {
+  button { font-size: 0.8rem; }
 }
 
 @media (width < 800px) {
   nav { order: 1; width: 100%; gap: 0; }
-  button { padding-inline: 0; font-size: 0.8rem; }
+  button { padding-inline: 0; }
 }
 
 @media (width < 360px) {

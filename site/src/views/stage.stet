@@ -2,6 +2,7 @@
 import browser
 import ../game
 import ../rules/road { lane_middle }
+import ../rules/road_clock { RoadClock }
 import ../scene/camera { distance_under, meters, scene_width }
 import ../scene/landscape { share_with_path }
 import ../scene/roadway { look_sightings, sightings }
@@ -46,19 +47,18 @@ fn drag_marker(event: PointerEvent) {
 fn animate(canvas: HTMLCanvasElement) {
   var scenery = Scenery(game.play.level, pixels_across(canvas))
   var last_frame = await next_frame()
-  var clock = 0
+  var clock = RoadClock()
   loop {
     traffic = match sitting.viewing {
       some(shown) => look_sightings(shown.look, shown.now)
-      none => sightings(game.shown, clock)
+      none => sightings(game.shown, clock.now())
     }
 
-    paint_scene(canvas, scenery, game.shown, traffic, game.query, game.marker, clock)
+    paint_scene(canvas, scenery, game.shown, traffic, game.query, game.marker, clock.now())
     frame = await next_frame()
-    elapsed = (frame - last_frame).clamp(0, longest_frame)
+    real = (frame - last_frame).clamp(0, longest_frame)
     last_frame = frame
-    clock += elapsed
-    game.advance(elapsed)
+    game.advance(clock.tick(real, game.is_slowed))
     if (scenery.level, scenery.pixels) != (game.play.level, pixels_across(canvas)) {
       scenery = Scenery(game.play.level, pixels_across(canvas))
     }
