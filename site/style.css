@@ -96,15 +96,15 @@ main > footer { text-align: center; }
 .legend li::before { content: ""; width: 1.2em; height: 0.75em; border-radius: 2px; background: var(--key); }
 .legend .round::before { width: 0.75em; border-radius: 50%; }
 
-/* The eye test's card is tighter than a road's, so that a question's buttons fit below the picture or beside it. */
-.testing .prompt { gap: 0.25rem; padding-block: 0.6rem; }
-.testing .prompt h2 { font-size: 1.2rem; }
-.testing .prompt p { font-size: 0.9rem; }
-.testing .prompt footer .primary { min-height: 2.6rem; }
+/* A question's card is tighter than the others, so that its buttons fit below the picture or beside it. So are all of the eye test's. */
+.prompt:is(.question, .testing *) { gap: 0.25rem; padding-block: 0.6rem; }
+.prompt:is(.question, .testing *) h2 { font-size: 1.2rem; }
+.prompt:is(.question, .testing *) p { font-size: 0.9rem; }
+.prompt:is(.question, .testing *) footer .primary { min-height: 2.6rem; }
 .testing .hint { margin-left: 0.4rem; color: var(--muted-foreground); }
 
 @media (width < 400px) or (height < 360px) {
-  .testing .prompt { padding: 0.5rem 0.7rem; }
-  .testing .prompt h2 { font-size: 1rem; }
-  .testing .prompt p { font-size: 0.8rem; line-height: 1.25; }
+  .prompt:is(.question, .testing *) { padding: 0.5rem 0.7rem; }
+  .prompt:is(.question, .testing *) h2 { font-size: 1rem; }
+  .prompt:is(.question, .testing *) p { font-size: 0.8rem; line-height: 1.25; }
 }

@@ -1,9 +1,10 @@
 import test_tabs { BoundingBox, BrowserTab, css, wait }
 import ../playing { color_at, finish, open_game, open_road, skip_questions, watch }
+import ../rules/guess { vehicles_to_place }
 import ../rules/level { Level }
 import ../rules/play { Play }
 import ../rules/traffic { make_round }
-import ../scene/camera { Point, height_at, project, road_width }
+import ../scene/camera { Point, height_at, meters, project, road_width }
 import ../scene/family { everyone, pose_of }
 import ../scene/landscape { pond_center }
 import ../testing { looks, place, remember_looks, wait_for_question }
@@ -199,17 +200,44 @@ test "an upright phone crops all that it can, and then follows the ducks to the 
 }
 
 // The approach, the waiting brood, and the hedge from its top to its foot.
-fn eye_test_landmarks() -> List<Point> {
-  var points = landmarks(:morning, 0)
-  for distance in [6.5, 15.0, 20.0, 25.0, 30.0, 40.0, 48.0] {
+fn question_landmarks(level: Level, time: Size) -> List<Point> {
+  var points = landmarks(level, time)
+  for distance in [6.5, 15.0, 20.0, 25.0, 30.0, 40.0, meters(level.hedge_reach)] {
     x = project(distance, 1.5).0
-    points.extend([(x, height_at(x, 6, up: 3.1)), (x, height_at(x, -1.8))])
+    top = height_at(x, road_width(level.far_lane), up: 3.1)
+    points.extend([(x, top), (x, height_at(x, -1.8))])
   }
 
   points
 }
 
+fn eye_test_landmarks() -> List<Point> { question_landmarks(:morning, 0) }
+
 const answer_buttons: List<Str> = ["Your guess", "It's there", "No idea"]
+
+const question_parts = [css(".prompt h2")] + answer_buttons
+
+// No question is longer than one about a sports car.
+fn call_that_asks_about_a_sports_car(level: Level) -> Size {
+  traffic = make_round(level, 1).traffic
+  for time in 0..30_000 by 250 {
+    if vehicles_to_place(traffic, level.hedge(), time).first()?.kind == :sports_car { return time }
+  }
+
+  panic("every road has one")
+}
+
+test "on every road and screen, a question shows with its picture, its slider and its buttons" {
+  set_time_limit(240s)
+  level = each(Level.all)
+  call = call_that_asks_about_a_sports_car(level)
+  tab = open_road(level)
+  watch(tab, Duration.from_ms(call))
+  tab.press("space")
+  expect tab.has_text(css(".prompt h2"), "sports car")
+  points = question_landmarks(level, 4500 + call)
+  expect faults_on(tab, screens_for(level), points, question_parts) == []
+}
 
 test "on every screen, the eye test's picture and controls show together" {
   set_time_limit(240s)
