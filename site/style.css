@@ -96,6 +96,12 @@ main > footer { text-align: center; }
 .legend li::before { content: ""; width: 1.2em; height: 0.75em; border-radius: 2px; background: var(--key); }
 .legend .round::before { width: 0.75em; border-radius: 50%; }
 
+/* Start takes the focus, so if it lay below the fold, the page would scroll Slow and Sound away. */
+@media (height < 500px) {
+  .prompt { gap: 0.3rem; padding-block: 0.5rem; }
+  .prompt h2 { font-size: 1.2rem; }
+}
+
 /* A question's card is tighter than the others, so that its buttons fit below the picture or beside it. So are all of the eye test's. */
 .prompt:is(.question, .testing *) { gap: 0.25rem; padding-block: 0.6rem; }
 .prompt:is(.question, .testing *) h2 { font-size: 1.2rem; }

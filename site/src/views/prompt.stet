@@ -19,7 +19,8 @@ pub view Welcome() {
 pub view Lookout() {
   live can_call = game.play.can_call()
 
-  <section class="note prompt">
+  // After a report has been scrolled through, a short screen would still hide Slow and Sound.
+  <section class="note prompt" on.mount={Window.scroll("html", 0, 0)}>
     <h2>
       if @can_call { "Pick your moment" } else { "Watch the road…" }
     </h2>

@@ -4,7 +4,7 @@ import ../rules/guess { vehicles_to_place }
 import ../rules/level { Level }
 import ../rules/play { Play }
 import ../rules/traffic { make_round }
-import ../scene/camera { Point, height_at, meters, project, road_width }
+import ../scene/camera { Point, height_at, meters, project, road_width, scene_height }
 import ../scene/family { everyone, pose_of }
 import ../scene/landscape { pond_center }
 import ../testing { looks, place, remember_looks, wait_for_question }
@@ -108,12 +108,14 @@ fn landmarks(level: Level, time: Size) -> List<Point> {
   points
 }
 
+const round_buttons: List<Str> = ["Go!", "Slow", "Sound"]
+
 // What's wrong with the way that the page is laid out, if anything.
 fn layout_fault(
   tab: BrowserTab,
   screen: Screen,
   points: [Point],
-  buttons: [Str] = ["Go!"],
+  buttons: [Str] = round_buttons,
 ) -> Text? {
   if out_of_sight(tab, screen, points).first() is some((x, y)) {
     return "({x.round()}, {y.round()}) is out of sight"
@@ -161,7 +163,7 @@ test "on every road and screen, the approach, the brood, the whole path and Go! 
   level = each(Level.all)
   tab = open_road(level)
   watch(tab, 3s)
-  expect faults_on(tab, screens_for(level), landmarks(level, 7500), ["Go!"]) == []
+  expect faults_on(tab, screens_for(level), landmarks(level, 7500), round_buttons) == []
 }
 
 // Pressing a button can scroll the page, and a report is long enough to be scrolled a long way.
@@ -283,4 +285,27 @@ test "beside the eye test's button, Night still shows its whole path and Go! on 
   watch(tab, 3s)
   screen = Screen { width: 320, height: 480 }
   expect faults_on(tab, [screen], landmarks(:night, 7500), ["Go!", "Eye test"]) == []
+}
+
+test "on the smallest screens, Night shows all that's needed without scrolling, in each try" {
+  set_time_limit(120s)
+  (width, height) = each((320, 480), (480, 280))
+  screen = Screen { width, height }
+  tab = open_game()
+  tab.resize(width, height)
+  tab.click("Night, 0 stars")
+  expect layout_fault(tab, screen, landmarks(:night, 0), buttons: ["Start", "Slow", "Sound"])
+    is none
+  for button in ["Start", "Try again"] {
+    tab.click(button)
+    wait(14s)
+    expect layout_fault(tab, screen, landmarks(:night, 14_000)) is none
+    tab.press("space")
+    expect tab.is_visible("Where's the orange sports car now?")
+    corners: List<Point> = [(1, 1), (scene_width - 1.0, scene_height - 1.0)]
+    expect layout_fault(tab, screen, corners, buttons: question_parts) is none
+    expect tab.bounding_box(css("main")).y == 0.0
+    finish(tab)
+    tab.focus("Start afresh")
+  }
 }
