@@ -68,3 +68,20 @@ test "the press that makes the call doesn't go on to drag the marker" {
   tab.pointer_up()
   expect tab.is_disabled("It's there") and tab.is_focused("Your guess")
 }
+
+// Go! calls as the finger lands, so by the time that it lifts, the question lies under it.
+test "the tap that makes the call doesn't go on to answer the question" {
+  set_time_limit(120s)
+  (width, height) = each((320, 480), (390, 700), (480, 280), (699, 800))
+  (across, down) = each((0.97, 0.5), (0.5, 0.05))
+  tab = open_game()
+  tab.resize(width, height)
+  watch(tab, 5s)
+  button = tab.bounding_box("Go!")
+  tab.finger_down("Go!", across * button.width, down * button.height)
+  wait(250ms)
+  tab.finger_up()
+  wait(250ms)
+  expect text_of(tab, ".prompt h2") == "Where's the orange mini now?"
+  expect tab.is_disabled("It's there")
+}
