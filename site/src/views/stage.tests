@@ -1,4 +1,4 @@
-import test_tabs { BoundingBox, BrowserTab, css, wait }
+import test_tabs { BoundingBox, BrowserTab, TestColor, css, wait }
 import ../playing { color_at, finish, open_game, open_road, skip_questions, watch }
 import ../rules/guess { vehicles_to_place }
 import ../rules/level { Level }
@@ -25,6 +25,39 @@ test "the van is seen, then hidden, and comes out when it's due" {
   expect not shows_van(tab, 22.5)
   wait(3s)
   expect shows_van(tab, -1.5)
+}
+
+test "with Slow on, the van is painted at half its pace, and doesn't jump when Slow is pressed" {
+  tab = open_game()
+  tab.click("Slow")
+  tab.click("Start")
+  wait(9s)
+  expect shows_van(tab, 54.5) and not shows_van(tab, 42.0)
+  tab.press("s")
+  wait(250ms)
+  expect shows_van(tab, 52.5)
+  tab.press("s")
+  wait(13_500ms)
+  expect shows_van(tab, -1.5)
+}
+
+// The colors along the far lane's approach, where a bus is, this long after Slow was or wasn't
+// pressed.
+fn approach_before_start(is_slow: Bool, time: Duration) -> List<TestColor> {
+  tab = open_game()
+  tab.store(:local, "slow", "{is_slow}")
+  wait(time)
+  colors = List.filled_by(12, step => color_at(tab, project(56.0 + 2.0 * F64(step), 4.5, up: 2)))
+  tab.store(:local, "slow", none)
+  tab.close()
+  colors
+}
+
+test "the vehicles that drive by before Start are slowed too" {
+  set_time_limit(120s)
+  slowed = approach_before_start(true, 1s)
+  expect slowed == approach_before_start(false, 500ms)
+  expect slowed != approach_before_start(false, 1s)
 }
 
 test "after a late call, the van stands at the line while a duckling passes" {
