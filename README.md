@@ -49,6 +49,8 @@ These are proved of the code in site/src/rules, for any traffic and any moment o
 - **No duck is ever hurt.** No part of a vehicle is over the ducks' path, which is 2.4 m wide, while a duck is in its lane. A duck counts as a point. (crossing.stet, play.stet)
 - **All the ducklings are accounted for.** The roll call counts each of the six where it is. All wait until the mother sets off, which is within 3 s of the call. When a round ends, everyone is across, or nobody called and everyone is waiting. (brood.stet, crossing.stet, play.stet)
 - **Those rules hold of `Play`, which the page draws from,** in a replay or a wound-back still too. Starting uses up none of the 30 seconds. A play's call is about its own round, counts from the moment that it's made, and isn't changed by a second press, a guess or the passing of time. (play.stet)
+- **The road's clock runs at half pace when it's told to,** and otherwise at full pace. Rounding never adds up to a lost millisecond, and it never runs back or jumps ahead of real time. That the button tells it to, on a road and never in the eye test, is only tested. (road_clock.stet)
+- **The pace leaves no trace in a play.** However the road's time is cut into frames, the play comes out the same. That the report, the diagram and the stars then come out the same with Slow on or off is only tested. (play.stet)
 - **A call is judged rightly.** It's clean exactly if it was safe, and earns the timing star exactly if it's in the middle half of an opening. A bad one is blamed on a vehicle that was in the way, and is early or late by the time to the nearest opening. (outcome.stet, stars.stet)
 - **The verdict on small vehicles is true of the guesses that it's given.** A guess is measured against where its vehicle was at the call. The answer is yes exactly if small ones were consistently put too far away, as that's defined below, and what it adds about large ones is true of at least half of them. It counts as an early sign exactly if each sort has at least five guesses, and either has fewer than twelve. (play.stet, bias.stet)
 - **The mother is held back for the vehicle that's named.** One is named exactly if she waited. It was too near to stop, and she gets to its lane just as it has passed. (crossing.stet)
@@ -59,13 +61,14 @@ These are proved of the code in site/src/rules, for any traffic and any moment o
 
 It's also proved that no handler calls `journal.forget` or `sitting.forget` until the player has said yes in a dialog, and that none calls `journal.record`, which saves the roads' stars and guesses, while the eye test shows. (app.stet)
 
-The proofs cover calls that return, so they say nothing of times large enough to overflow. They stop at `Play` and `EyeTest`: none is about which play or look is shown, the clock that drives it, or what's painted. Some ranges are checked at run time instead, such as that the planner's opening and a replay's call lie within the 30 seconds, and that a saved journal or eye test makes sense.
+The proofs cover calls that return, so they say nothing of times large enough to overflow. They stop at `Play`, `EyeTest` and `RoadClock`: none is about which play or look is shown, the frames that drive it, or what's painted. Some ranges are checked at run time instead, such as that the planner's opening and a replay's call lie within the 30 seconds, and that a saved journal or eye test makes sense.
 
 These are only tested:
 
 - The canvas shows what the rules work out. Page tests read its pixels, for one seed: the vehicles in every lane of three roads, all seven ducks from the curb to the pond at night, a replay and a still. Where vehicles and ducks are placed, and that nobody's speech bubble covers a duck, is tested on generated rounds.
 - The marker and "Your guess" are painted at the distance that's recorded. That's read from the pixels, for a mini and a van at dawn.
-- The approach, the brood, the path and Go! are in sight until the call. That's measured on 134 screens, from 320 by 480 and 480 by 280 up, with two roads on each, and with all six on 390 by 700.
+- The approach, the brood, the path, Go!, Slow and Sound are in sight until the call, and a question shows with its picture, slider and buttons. That's measured on 134 screens, from 320 by 480 and 480 by 280 up, with two roads on each, and with all six on 390 by 700.
+- With Slow on, the traffic, the brood, the countdown and a replay take twice as long, while the eye test and Try again's wait don't. Slow is remembered, and what was saved before it existed opens with it off. The phone's slower pan isn't tested, since the test browser skips transitions.
 - Each road's hedge is as long as its rules say. At dawn and at night, it's tall enough, and doesn't show where a vehicle is until the last guess is in.
 - The report and the words beside the chart both mark an early sign, going by the guesses that are kept.
 - The diagram and the words give the right figures, and the diagram's axis fits the longest round.
@@ -78,12 +81,13 @@ These are only tested:
 - Vehicles don't run into each other, and every duck stays in the picture.
 - Which vehicles are asked about, the star for a guess, the average errors, each lane's gaps, the replay's controls and saving.
 
-Tests check when each sound is due, but nobody has listened to them.
+Tests check when each sound is due, at either pace, but nobody has listened to them.
 
 ## Where the brief was silent
 
 - Until the call, on every road and screen, the picture shows the whole approach, the brood, and the full width of the path across every lane, and Go!, Slow and Sound show with it without scrolling. An upright phone crops the pond until the brood sets off, so that the traffic is as large as it can be, and a short screen gets a smaller picture.
 - On every screen, a road's question shows with the picture, the slider, "It's there" and "No idea", without scrolling.
+- Starting a round scrolls the page back to its top.
 - If a vehicle is too near to stop, the mother holds the brood back, and it skids to a halt beyond their path. That's still a bad call. The report names the vehicle that kept her longest.
 - The diagram's lanes are tall enough to show a miss of 5 m, and a line joins each guess to the truth. No line crosses an opening's label.
 - A vehicle that has stopped stays there until the round ends, so none speeds up behind the hedge.
@@ -95,6 +99,6 @@ Tests check when each sound is due, but nobody has listened to them.
 
 ## The code
 
-In site/src, rules/ has no vars or views, scene/ paints the canvas, and views/ has the controls and the diagrams. game.stet holds the round, journal.stet what's saved of the roads, and sitting.stet the eye test.
+In site/src, rules/ has no vars or views, scene/ paints the canvas, and views/ has the controls and the diagrams. game.stet holds the round, journal.stet what's saved of the roads, sitting.stet the eye test, and slow.stet whether Slow is on.
 
 The page uses Stet's look, icons, dialog and shortcuts. It leaves out extra/data_table, since the guesses are charts, each with a short key and nothing to sort; tabs, since choosing a road ends the round, which an arrow key shouldn't do; and tooltips, since the only hints are the SVG titles of the diagram's ribbons, which a list below it repeats.
