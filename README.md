@@ -42,26 +42,31 @@ On the roads, small vehicles are also the fast ones. "Eye test" tells size from 
 
 These are proved of the code in site/src/rules, for any traffic and any moment of calling.
 
-- **Every round has a safe opening.** For at least 0.8 s of the 30, the whole brood can set off and meet no vehicle in any lane. A proposed vehicle is left out only if it would spoil that opening, or is off the road. (round.stet)
+- **Every round has a safe opening.** For at least 0.8 s of the 30, the whole brood can set off and meet no vehicle in any lane. No vehicle is taken off the road unless it would spoil that opening. Making up the traffic is only tested. (round.stet)
 - **Every opening is listed once, whole and in order.** A moment is in a listed opening exactly if it's safe and within the 30 seconds, and no two openings touch. (round.stet)
-- **Vehicles change speed only to stop for a duck, or to queue behind one that did.** None changes speed while the hedge is solid, which it is until the last guess is in, or after a good call. After a bad one, a vehicle brakes only if it, or one ahead of it in its lane, would have met the brood. None ever reverses, and none speeds up, but for a millimeter of rounding. (crossing.stet, play.stet)
+- **Vehicles change speed only to stop for a duck, or to queue behind one that did.** The hedge is solid until the last guess is in, and until then none changes speed. After a good call, none ever does. After a bad one, a vehicle brakes only if it, or one ahead of it in its lane, would have met the brood. None ever reverses, and none speeds up, but for a millimeter of rounding. (crossing.stet, play.stet)
 - **A bad call ends in brakes.** Each vehicle that made it a bad call begins to brake before the last duckling is off the road, and is standing at its stop when the round ends. One that only queues behind it may still be moving then. (crossing.stet, play.stet)
 - **No duck is ever hurt.** No part of a vehicle is over the ducks' path, which is 2.4 m wide, while a duck is in its lane. A duck counts as a point. (crossing.stet, play.stet)
 - **All the ducklings are accounted for.** The roll call counts each of the six where it is. All wait until the mother sets off, which is within 3 s of the call. When a round ends, everyone is across, or nobody called and everyone is waiting. (brood.stet, crossing.stet, play.stet)
-- **Those rules hold of `Play`, which the page draws from,** in a replay or a wound-back still too. Starting uses up none of the 30 seconds. A play's call is about its own round, counts from the moment that it's made, and isn't changed by a second press, a guess or the passing of time. (play.stet)
-- **The road's clock runs at half pace when it's told to,** and otherwise at full pace. Rounding never adds up to a lost millisecond, and it never runs back or jumps ahead of real time. That the button tells it to, on a road and never in the eye test, is only tested. (road_clock.stet)
-- **The pace leaves no trace in a play.** However the road's time is cut into frames, the play comes out the same. That the report, the diagram and the stars then come out the same with Slow on or off is only tested. (play.stet)
+- **Those rules hold in a replay too,** and when a round is wound back. (play.stet)
+- **A call counts from the moment that it's made,** and is judged against the traffic that was watched. No second press, guess or passing of time changes it. Starting uses up none of the 30 seconds. (play.stet)
+- **The road's clock runs at half pace when it's told to,** and otherwise at full pace. Rounding never adds up to a lost millisecond, and it never runs back or jumps ahead of real time. Until the call, the round keeps that clock's pace. That the crossing and a replay keep it too, and so come to an end, is only tested. So is that Slow sets the pace, on a road and never in the eye test. (road_clock.stet, play.stet)
+- **The pace doesn't change a round.** It comes out the same whether the road's time passes in long steps or short ones. That the report, the diagram and the stars then come out the same with Slow on or off is only tested. (play.stet)
 - **A call is judged rightly.** It's clean exactly if it was safe, and earns the timing star exactly if it's in the middle half of an opening. A bad one is blamed on a vehicle that was in the way, and is early or late by the time to the nearest opening. (outcome.stet, stars.stet)
-- **The verdict on small vehicles is true of the guesses that it's given.** A guess is measured against where its vehicle was at the call. The answer is yes exactly if small ones were consistently put too far away, as that's defined below, and what it adds about large ones is true of at least half of them. It counts as an early sign exactly if each sort has at least five guesses, and either has fewer than twelve. (play.stet, bias.stet)
+- **The verdict on small vehicles is true of the guesses that it's given.** A guess is measured against where its vehicle was at the call. The answer is yes exactly if small ones were consistently put too far away, as that's defined below. What it adds about large ones is true of at least half of them. It's an early sign exactly if each sort has at least five guesses, and either has fewer than twelve. That it's given your last 40 guesses is only tested. (play.stet, bias.stet)
 - **The mother is held back for the vehicle that's named.** One is named exactly if she waited. It was too near to stop, and she gets to its lane just as it has passed. (crossing.stet)
 - **The eye test's answers can't invent a bias.** If every recorded guess is the same, or has the same error, neither answer is yes or no, whichever looks were skipped. Every look gives its marker the same room and the same grip. That a gesture then records the same place is only tested. (pairs.stet, look.stet)
-- **Each answer is true of its pairs,** as are its counts and its early sign. Finding the pairs, and the averages, are only tested. (pairs.stet)
+- **Each of the eye test's two answers is true of its pairs.** What's proved is that the answer, its counts and its early sign follow from the difference in each pair. Finding the pairs, working out which of the two was put farther and by how much, and the averages are only tested. (pairs.stet)
 - **A look's vehicle keeps its speed until time freezes,** which it does within 12 s, with the hedge reaching at least 5 m past each end of the vehicle. (look.stet)
-- **An answer is kept for the look that it was about,** and changes no other. An unfinished test is carried on unchanged, and has no result until its last look is over. (eye_test.stet)
+- **A guess or a skip is kept for the look that it was about,** and changes no other. An unfinished test is carried on unchanged, and has no result until its last look is over. (eye_test.stet)
 
-It's also proved that no handler calls `journal.forget` or `sitting.forget` until the player has said yes in a dialog, and that none calls `journal.record`, which saves the roads' stars and guesses, while the eye test shows. (app.stet)
+It's also proved that the code that forgets your stars, guesses and eye tests runs only after you've said yes, and that the code that saves the roads' stars and guesses never runs while the eye test shows. "Test again" doesn't ask: it replaces the finished test, and keeps only its average miss. (app.stet)
 
-The proofs cover calls that return, so they say nothing of times large enough to overflow. They stop at `Play`, `EyeTest` and `RoadClock`: none is about which play or look is shown, the frames that drive it, or what's painted. Some ranges are checked at run time instead, such as that the planner's opening and a replay's call lie within the 30 seconds, and that a saved journal or eye test makes sense.
+The proofs have these limits:
+
+- They stop short of the page. None is about which round or look is shown, the frames that drive it, what's painted or written, or what the browser keeps.
+- They take the 0.8 s, the 30 seconds, the path's width and the vehicles' lengths from the code, so they wouldn't notice if one of those were changed.
+- They say nothing of code that stops with an error, as it would on a time large enough to overflow. Some things are checked as the game runs instead, such as that a round's opening and a replay's call lie within the 30 seconds, and that what was saved makes sense.
 
 These are only tested:
 
