@@ -33,3 +33,40 @@ All the inputs here and below are at Dawn with `?seed=1`, unless they say otherw
 3. **Should the timing star go by the whole gap, when the 30 seconds cut it short?** With `?seed=10`, the traffic leaves a gap from 29.04 to 30.67 s. A call at 29.85 s by the road's clock is dead in its middle, but misses the star, and is reported as "0.8 s into an opening of 1.0 s".
 4. **Should a question ignore a second tap on Go!?** On 320 by 480, call at 5 s by the road's clock, with two quick taps near the top right of Go!. The second lands on "No idea", and the orange mini's question is gone unread. Slow is meant for the players who are likeliest to do that.
 5. **Should a click on Sound leave the focus alone, as one on Slow does?** After one during a question, the arrow keys don't move the vehicle. Dragging it and pressing Enter, as README.md says to, switches the sound and doesn't answer.
+
+## 2027-01-08, a second review, of 6a728dc
+
+The code is as it was for the review above, so its bugs and questions still stand. I looked where it didn't, and found two more bugs, both about the picture. I found no wrong verdict, hurt duck, panic or lost save.
+
+### What I tried
+
+All of it was on the built page in Chromium, but for the last line.
+
+- **What a browser does to a page:** a graphics reset, a minimized window, leaving and coming Back, turning the phone during a round, a processor slowed four times, larger text, dark mode and high contrast.
+- **After the call:** a late tap, watching an opening and reaching the replay's slider on 12 screens, and "Test again", "Take the eye test" and "Start afresh" on 16. I looked at stills of four close shaves, and no duck looks hit.
+- **Sound:** I rendered eight rounds' audio and measured it. Nothing clips, Dawn's clean round sounds on time at either pace, and Sound off is silent.
+- **Saved work:** saves made by the builds from before the eye test and before Slow, two tabs on different roads, "Start afresh" in one of them, and 121 rounds in one sitting, with the memory watched.
+- **Keys:** a whole eye test by keyboard, the slider's ends, Caps Lock, modifiers, and Tab during a round.
+- **The traffic:** 2,000 seeds each at Dawn, Noon and Night, for two hidden vehicles with one name, openings that crowd each other, and labels beyond the diagram's end. There were none.
+
+I didn't listen to the sounds either, or use a screen reader or a real phone.
+
+### Bugs
+
+All the inputs here and below are at Dawn with `?seed=1`, unless they say otherwise.
+
+1. **After the browser resets its graphics, the hedge and the road are gone, and the game goes on.**
+   - Input: on 1280 by 800, with the canvas drawn by the GPU, open the page, end Chromium's GPU process, and press Start. A player can meet that after a driver's reset, or when a phone takes back memory. I used DevTools' `Browser.crashGpuProcess`, with the flags `--enable-gpu --enable-gpu-rasterization --ignore-gpu-blocklist --use-angle=swiftshader --enable-unsafe-swiftshader`.
+   - Right: the whole picture comes back when the browser restores the canvas, as it did here. SPEC.md has the traffic hidden by the hedge, and README.md says that nothing shows an eye test's truth until the last look is over.
+   - Seen: there's no hedge, road, grass or sky. Each vehicle and duck smears a trail over a blank picture, so the hidden traffic is in plain sight, and the round still earns stars. The picture was whole again after the report and Try again. In the eye test it doesn't mend between looks: after a reset in look 1, look 3 was still broken, each vehicle was seen right up to where it froze, and the answers were saved as usual.
+2. **On a phone, the replay can't be seen while it's wound.**
+   - Input: on a touch screen of 390 by 664, call 9.5 s after Start, and answer both questions. When the round is over, scroll down just far enough to show the slider above the diagram.
+   - Right: the picture shows with the slider, as it does on 1280 by 600. README.md offers to "wind through your own crossing", and the crossing is shown in the picture.
+   - Seen: the whole picture is above the top of the screen, so the player winds blind and has to scroll back for each still. It's the same on 320 by 480, 360 by 640, 375 by 553, 667 by 375 and 844 by 390, and under half of it shows on 390 by 750. On 320 by 480 and 667 by 375, even the short report of a clean call at 8 s, with no guess, hides all of it.
+
+### For the owner to decide
+
+1. **Does "every screen" cover larger text?** With the browser's font size at 20 px in place of 16, a round at Night on 375 by 553 or 320 by 480 has Slow and Sound above the top of the screen until the call. On 844 by 340, the bottom 25 px of the picture are cut off. The laptop screens that I tried are fine.
+2. **Should Space press the button that a player has tabbed to?** During a round, Shift+Tab twice from Go! reaches Slow. Space there sends the brood off and leaves Slow off, and it does the same on Sound or a road's button. The S key does work, but not on a Russian layout.
+3. **Should the keys still answer a question after a stray click?** After a click on the question's own words, the arrow keys do nothing, and nor does Enter after a drag. This widens question 5 above.
+4. **Should the charts keep their keys in high contrast?** With forced colors, the diagram's legend is six labels with no swatches, and the guesses' chart loses its zero line and the key to its two shapes.
