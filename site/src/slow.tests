@@ -218,3 +218,79 @@ test "two tabs share one Slow" {
   second.press("s")
   expect not is_pressed(first)
 }
+
+fn waiting_change(tab: BrowserTab) -> Text { text_of(tab, ".waiting-change") }
+
+fn expect_go_after(tab: BrowserTab, time: Duration) {
+  wait(time - 250ms)
+  expect tab.is_disabled("Go!")
+  wait(250ms)
+  expect tab.is_enabled("Go!")
+}
+
+test "Slow that's pressed in mid-round, in this tab or another, waits for the next round" {
+  set_time_limit(120s)
+  (other, tab) = (open_game(), open_game())
+  tab.click("Start")
+  wait(8s)
+  if each(false, true) { other.press("s") } else { tab.press("s") }
+  expect is_pressed(tab) and tab.stored(:local, "slow") == "true"
+  wait(1500ms)
+  tab.press("space")
+  notice = waiting_change(tab)
+  wait_for_report(tab)
+  expect text_of(tab, ".call") == "Your call, 5.0 s"
+  expect text_of(tab, ".report [role=status]").contains("You were 0.4 s too late")
+  expect notice == "Slow is waiting for this round to end"
+  tab.click("Try again")
+  expect waiting_change(tab) == ""
+  expect_go_after(tab, 9s)
+}
+
+test "a second press takes the change back" {
+  tab = open_game()
+  tab.click("Start")
+  wait(8s)
+  for _ in 0..2 { tab.press("s") }
+  expect waiting_change(tab) == ""
+  tab.press("space")
+  wait_for_report(tab)
+  tab.click("Try again")
+  expect_go_after(tab, 4500ms)
+}
+
+test "turning Slow off in mid-round doesn't spoil a good call, and its replay is at full pace" {
+  set_time_limit(120s)
+  tab = open_slow_game()
+  tab.click("Start")
+  wait(16s)
+  tab.click("Slow")
+  wait(2s)
+  tab.press("space")
+  notice = waiting_change(tab)
+  wait_for_report(tab)
+  expect text_of(tab, ".call") == "Your call, 4.5 s"
+  expect text_of(tab, ".report [role=status]") == "You set off 2.1 s into an opening of 2.2 s."
+  expect notice == "Full pace is waiting for this round to end" and waiting_change(tab) == ""
+  tab.click("Replay")
+  wait(2s)
+  expect replay_time(tab) == "4.0 s"
+  tab.press("s")
+  wait(2s)
+  expect replay_time(tab) == "5.0 s" and waiting_change(tab) == ""
+}
+
+// The test browser skips transitions, so this reads the class that sets the pan's pace.
+test "the crossing and the pan keep the round's pace" {
+  set_time_limit(120s)
+  (is_slow, pace) = each((false, 1), (true, 2))
+  tab = if is_slow { open_slow_game() } else { open_game() }
+  tab.resize(390, 700)
+  call_after(tab, 8s * pace)
+  skip_questions(tab)
+  wait(250ms)
+  tab.press("s")
+  wait(2s * pace - 250ms)
+  expect text_of(tab, ".roll-call p") == "0 waiting · 4 on the road · 2 across"
+  expect tab.count(css(".stage.crossing.slowed")) == pace - 1
+}
