@@ -21,7 +21,8 @@ Each try has new traffic, unless the address ends in something like `?seed=7`. Y
 
 "Slow", beside Sound, plays a road at half pace. The S key presses it too, at any time, and its box is ticked while it's on. It's off at first and is remembered like Sound, so "Start afresh" leaves it alone.
 
-- **All that happens on a road is slowed:** the traffic, the brood, the countdown, the crossing and any replay. So are the vehicles that drive by before Start, the pause that shows the truth after a guess, and an upright phone's pan to the pond. Pressing it changes the pace from that moment, and nothing jumps.
+- **All that happens on a road is slowed:** the traffic, the brood, the countdown, the crossing and any replay. So are the vehicles that drive by before Start, the pause that shows the truth after a guess, and an upright phone's pan to the pond.
+- **A round keeps the pace that it began with,** from Start or Try again until its report, so that no hidden vehicle seems to change speed. If Slow is pressed then, in this tab or another, its box changes and is remembered at once, and a line on the picture's sky says that the change is waiting until the round is over or left. At other times, as in a replay, the pace changes from that moment, and nothing jumps.
 - **Every figure stays in the road's own seconds.** The countdown starts at 30, though it takes a minute. The same call on the same traffic gives the same report, diagram and stars, and they count as usual.
 - **Each sound comes when its event does,** at its usual pitch and length.
 - **The eye test always runs at full pace,** so that one result compares with the next. Slow can be pressed there, and takes effect on the next road.
@@ -50,7 +51,7 @@ These are proved of the code in site/src/rules, for any traffic and any moment o
 - **All the ducklings are accounted for.** The roll call counts each of the six where it is. All wait until the mother sets off, which is within 3 s of the call. When a round ends, everyone is across, or nobody called and everyone is waiting. (brood.stet, crossing.stet, play.stet)
 - **Those rules hold in a replay too,** and when a round is wound back. (play.stet)
 - **A call counts from the moment that it's made,** and is judged against the traffic that was watched. No second press, guess or passing of time changes it. Starting uses up none of the 30 seconds. (play.stet)
-- **The road's clock runs at half pace when it's told to,** and otherwise at full pace. Rounding never adds up to a lost millisecond, and it never runs back or jumps ahead of real time. Until the call, the round keeps that clock's pace. That the crossing and a replay keep it too, and so come to an end, is only tested. So is that Slow sets the pace, on a road and never in the eye test. (road_clock.stet, play.stet)
+- **The road's clock runs at half pace when it's told to,** and otherwise at full pace. Rounding never adds up to a lost millisecond, and it never runs back or jumps ahead of real time. Until the call, the round keeps that clock's pace. That the crossing and a replay keep it too, and so come to an end, is only tested. So is that Slow sets the pace, on a road and never in the eye test, and that a round keeps the pace that it began with. (road_clock.stet, play.stet)
 - **The pace doesn't change a round.** It comes out the same whether the road's time passes in long steps or short ones. That the report, the diagram and the stars then come out the same with Slow on or off is only tested. (play.stet)
 - **A call is judged rightly.** It's clean exactly if it was safe, and earns the timing star exactly if it's in the middle half of an opening. A bad one is blamed on a vehicle that was in the way, and is early or late by the time to the nearest opening. (outcome.stet, stars.stet)
 - **The verdict on small vehicles is true of the guesses that it's given.** A guess is measured against where its vehicle was at the call. The answer is yes exactly if small ones were consistently put too far away, as that's defined below. What it adds about large ones is true of at least half of them. It's an early sign exactly if each sort has at least five guesses, and either has fewer than twelve. That it's given your last 40 guesses is only tested. (play.stet, bias.stet)
@@ -73,7 +74,8 @@ These are only tested:
 - The canvas shows what the rules work out. Page tests read its pixels, for one seed: the vehicles in every lane of three roads, all seven ducks from the curb to the pond at night, a replay and a still. Where vehicles and ducks are placed, and that nobody's speech bubble covers a duck, is tested on generated rounds.
 - The marker and "Your guess" are painted at the distance that's recorded. That's read from the pixels, for a mini and a van at dawn.
 - The approach, the brood, the path, Go!, Slow and Sound are in sight until the call, and a question shows with its picture, slider and buttons. That's measured on 134 screens, from 320 by 480 and 480 by 280 up, with two roads on each, and with all six on 390 by 700.
-- With Slow on, the traffic, the brood, the countdown and a replay take twice as long, while the eye test and Try again's wait don't. Slow is remembered, and what was saved before it existed opens with it off. The phone's slower pan isn't tested, since the test browser skips transitions.
+- With Slow on, the traffic, the brood, the countdown and a replay take twice as long, while the eye test and Try again's wait don't. Slow is remembered, and what was saved before it existed opens with it off. Of the phone's pan, only the class that sets its pace is tested, since the test browser skips transitions.
+- Whatever is pressed during a round, in this tab or another, its countdown and roll call keep the pace that it began with. That's tried on six rounds of random presses. On the 134 screens, the line that says a change is waiting stays above the traffic and moves nothing.
 - Each road's hedge is as long as its rules say. At dawn and at night, it's tall enough, and doesn't show where a vehicle is until the last guess is in.
 - The report and the words beside the chart both mark an early sign, going by the guesses that are kept.
 - The diagram and the words give the right figures, and the diagram's axis fits the longest round.

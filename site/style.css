@@ -44,9 +44,24 @@ main > footer { text-align: center; }
 
 .stage { position: relative; display: grid; grid-template-columns: minmax(0, 1fr); gap: 0.75rem; }
 .frame, .note { border-radius: 16px; background: var(--paper); box-shadow: var(--lift); }
-.frame { overflow: hidden; align-self: start; }
+.frame { position: relative; overflow: hidden; align-self: start; }
 .frame canvas { display: block; width: 100%; aspect-ratio: 2; touch-action: manipulation; }
 .frame canvas.guessing { cursor: ew-resize; touch-action: none; }
+
+/* This lies on the sky, where it moves nothing and hides no traffic. A tap on it still makes the call. */
+.waiting-change {
+  position: absolute;
+  top: 1%;
+  right: 0.6em;
+  max-width: max(75%, 100% - 5em);
+  padding: 0.1em 0.6em;
+  border-radius: 0.8em;
+  background: var(--paper);
+  font-size: clamp(0.7rem, 2.6vmin, 1rem);
+  font-weight: 600;
+  line-height: 1.1;
+  pointer-events: none;
+}
 
 .note { display: flex; flex-direction: column; gap: 0.5rem; padding: 0.9rem 1.15rem; }
 .note ul { margin: 0; padding: 0; list-style: none; }

@@ -121,6 +121,7 @@ view Stage() {
     <div class="frame">
       <Picture/>
       <Caption/>
+      <WaitingChange/>
       <RollCall play={game.shown}/>
     </div>
     match @phase {
@@ -133,6 +134,16 @@ view Stage() {
       }
       :crossing => <UnderWay/>
       :over | :still => <Report/>
+    }
+  </div>
+}
+
+view WaitingChange() {
+  live pace = if slow.is_on { "Slow" } else { "Full pace" }
+
+  <div role="status">
+    if game.is_change_waiting {
+      <p class="waiting-change">"{@pace} is waiting for this round to end"</p>
     }
   </div>
 }

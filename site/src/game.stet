@@ -16,8 +16,13 @@ pub var play = new_play(:dawn)
 // The brood waits for as long as the eye test shows.
 tested claim if sitting.is_open { @play.phase == :ready and @replay is none }
 
+// A round keeps the pace that it began with, or a hidden vehicle would seem to change speed.
+var began_slow = false
+live is_in_round = @play.phase is :watching | :guessing | :crossing
+pub live is_change_waiting = @is_in_round and slow.is_on != @began_slow
+
 // The eye test is never slowed, so that one result compares with the next.
-pub live is_slowed = slow.is_on and not sitting.is_open
+pub live is_slowed = if @is_in_round { @began_slow } else { slow.is_on and not sitting.is_open }
 
 pub live query = if sitting.is_open {
   sitting.query
@@ -50,6 +55,7 @@ fn new_play(level: Level) -> Play { Play(level, make_round(level, new_seed())) }
 
 pub fn start() {
   sound.wake()
+  @began_slow = slow.is_on
   @play.start()
 }
 

@@ -51,7 +51,7 @@ test "the keys still work after Slow is clicked, and S works in every part of a 
   tab.press("space")
   expect tab.is_visible("Watch the road…") and is_pressed(tab)
   tab.press("s")
-  wait(7500ms)
+  wait(15s)
   tab.press("space")
   tab.click("Slow")
   tab.press("right")

@@ -27,16 +27,15 @@ test "the van is seen, then hidden, and comes out when it's due" {
   expect shows_van(tab, -1.5)
 }
 
-test "with Slow on, the van is painted at half its pace, and doesn't jump when Slow is pressed" {
+test "with Slow on, the van is painted at half its pace, even once Slow has been pressed again" {
   tab = open_game()
   tab.click("Slow")
   tab.click("Start")
   wait(9s)
   expect shows_van(tab, 54.5) and not shows_van(tab, 42.0)
   tab.press("s")
-  wait(250ms)
+  wait(500ms)
   expect shows_van(tab, 52.5)
-  tab.press("s")
   wait(13_500ms)
   expect shows_van(tab, -1.5)
 }
@@ -88,6 +87,10 @@ fn Screen.box(self) -> BoundingBox {
 
 fn holds(box: BoundingBox, point: Point) -> Bool {
   box.x <= point.0 <= box.x + box.width and box.y <= point.1 <= box.y + box.height
+}
+
+fn Screen.shows(self, box: BoundingBox) -> Bool {
+  holds(@box(), (box.x, box.y)) and holds(@box(), (box.x + box.width, box.y + box.height))
 }
 
 // The points of the picture that the frame crops, the screen leaves out or the card covers.
@@ -155,11 +158,7 @@ fn layout_fault(
   }
 
   for button in buttons {
-    box = tab.bounding_box(button)
-    corners = [(box.x, box.y), (box.x + box.width, box.y + box.height)]
-    if not corners.all(corner => holds(screen.box(), corner)) {
-      return "{button} is off the screen"
-    }
+    if not screen.shows(tab.bounding_box(button)) { return "{button} is off the screen" }
   }
 
   if tab.overflows_horizontally(css("html")) { return "it scrolls sideways" }
@@ -197,6 +196,39 @@ test "on every road and screen, the approach, the brood, the whole path and Go! 
   tab = open_road(level)
   watch(tab, 3s)
   expect faults_on(tab, screens_for(level), landmarks(level, 7500), round_buttons) == []
+}
+
+test "on every screen, a change of pace that's waiting shows, and moves and covers nothing" {
+  set_time_limit(240s)
+  level = each(Level.dawn, Level.teatime, Level.night)
+  tab = open_road(level)
+  tab.click("Slow")
+  watch(tab, 5500ms)
+  parts = css("header button, canvas, .prompt button")
+  for screen in screens_for(level) {
+    tab.resize(screen.width, screen.height)
+    before = tab.bounding_boxes(parts)
+    tab.press("s")
+    expect (screen, tab.bounding_boxes(parts)) == (screen, before)
+    (notice, canvas) = (tab.bounding_box(css(".waiting-change")), tab.bounding_box(css("canvas")))
+    expect (screen, screen.shows(notice)) == (screen, true)
+
+    // The road climbs to the left, so that corner is the nearest to the roof of a far truck.
+    scale = canvas.width / scene_width
+    roof = height_at((notice.x - canvas.x) / scale, road_width(level.far_lane), up: 3.1)
+    expect (screen, notice.y + notice.height < canvas.y + roof * scale) == (screen, true)
+    tab.press("s")
+  }
+}
+
+test "a tap on the picture makes the call, even where it says that a change is waiting" {
+  tab = open_game()
+  watch(tab, 3s)
+  tab.press("s")
+  (notice, canvas) = (tab.bounding_box(css(".waiting-change")), tab.bounding_box(css("canvas")))
+  tab.point_at(css("canvas"), notice.x - canvas.x + 20.0, notice.y - canvas.y + 8.0)
+  tab.pointer_down()
+  expect tab.is_visible("Where's the pink van now?")
 }
 
 // Pressing a button can scroll the page, and a report is long enough to be scrolled a long way.
