@@ -3,7 +3,7 @@
 A mother duck has six ducklings to get over six roads, from dawn until night. She can see the traffic only until it passes behind a hedge, so you have to judge when it will come out.
 
     stet run --watch    # serves the page, and needs Node 22.15 or later
-    stet test           # the page tests need Chromium
+    stet test --scripts # the page tests and test/reset.mjs need Chromium
     stet prove
 
 It's written in Stet, whose pages are experimental, and has only been tried in Chromium.
@@ -72,6 +72,7 @@ The proofs have these limits:
 These are only tested:
 
 - The canvas shows what the rules work out. Page tests read its pixels, for one seed: the vehicles in every lane of three roads, all seven ducks from the curb to the pond at night, a replay and a still. Where vehicles and ducks are placed, and that nobody's speech bubble covers a duck, is tested on generated rounds.
+- A graphics reset leaves no trace, and never shows the traffic without the hedge. test/reset.mjs fakes resets in the built page, with the canvases coming back in every order, and compares every frame of a round, three looks and some changes of road.
 - The marker and "Your guess" are painted at the distance that's recorded. That's read from the pixels, for a mini and a van at dawn.
 - The approach, the brood, the path, Go!, Slow and Sound are in sight until the call, and a question shows with its picture, slider and buttons. That's measured on 134 screens, from 320 by 480 and 480 by 280 up, with two roads on each, and with all six on 390 by 700.
 - With Slow on, the traffic, the brood, the countdown and a replay take twice as long, while the eye test and Try again's wait don't. Slow is remembered, and what was saved before it existed opens with it off. Of the phone's pan, only the class that sets its pace is tested, since the test browser skips transitions.
@@ -94,6 +95,7 @@ Tests check when each sound is due, at either pace, but nobody has listened to t
 
 - Until the call, on every road and screen, the picture shows the whole approach, the brood, and the full width of the path across every lane, and Go!, Slow and Sound show with it without scrolling. An upright phone crops the pond until the brood sets off, so that the traffic is as large as it can be, and a short screen gets a smaller picture.
 - On every screen, a road's question shows with the picture, the slider, "It's there" and "No idea", without scrolling.
+- If the browser resets its graphics, the round or the test goes on, and the whole picture is back in the first frame that can be drawn. Until then it's blank or stands still.
 - Starting a round scrolls the page back to its top.
 - If a vehicle is too near to stop, the mother holds the brood back, and it skids to a halt beyond their path. That's still a bad call. The report names the vehicle that kept her longest.
 - The diagram's lanes are tall enough to show a miss of 5 m, and a line joins each guess to the truth. No line crosses an opening's label.

@@ -26,25 +26,38 @@ pub data Scenery {
 
 // `pixels` is the width of the canvas that it's for.
 pub fn Scenery.new(level: Level, pixels: Int) -> Scenery {
-  (landscape, hedge) = (new_layer(pixels), new_layer(pixels))
-  paint_landscape(brush_for(landscape, sky_of(level).light), level)
-  paint_hedge(brush_for(hedge, sky_of(level).light), level)
-  Scenery { level, pixels, landscape, hedge }
+  (landscape, hedge) = (document.create_element("canvas"), document.create_element("canvas"))
+  var scenery = Scenery { level, pixels, landscape, hedge }
+  scenery.repaint(level, pixels)
+  scenery
 }
 
-fn new_layer(pixels: Int) -> HTMLCanvasElement {
-  canvas = document.create_element("canvas")
-  set_width(canvas, pixels)
-  canvas
+pub fn Scenery.repaint(edit self, level: Level, pixels: Int) {
+  @level = level
+  @pixels = pixels
+  for layer in [@landscape, @hedge] { set_width(layer, pixels) }
+  paint_landscape(brush_for(@landscape, sky_of(level).light), level)
+  paint_hedge(brush_for(@hedge, sky_of(level).light), level)
 }
 
+// A browser that resets its graphics loses each canvas for a while, and then restores it blank.
+fn is_lost(layer: HTMLCanvasElement) -> Bool {
+  // This fails in a browser that has no way to ask.
+  pen_of(layer).is_context_lost() catch _ { false }
+}
+
+fn pen_of(canvas: HTMLCanvasElement) -> CanvasRenderingContext2D {
+  canvas.get_context("2d") else panic("this browser has no 2D canvas")
+}
+
+// This wipes the canvas, even if its width stays the same.
 fn set_width(canvas: HTMLCanvasElement, pixels: Int) {
   canvas.width = pixels
   canvas.height = pixels / 2
 }
 
 fn brush_for(canvas: HTMLCanvasElement, light: Color) -> Brush {
-  pen = canvas.get_context("2d") else panic("this browser has no 2D canvas")
+  pen = pen_of(canvas)
   scale = F64(canvas.width) / scene_width
   pen.reset_transform()
   pen.scale(scale, scale)
@@ -61,6 +74,8 @@ pub fn paint_scene(
   marker: Int?,
   clock: Int,
 ) {
+  // The traffic is never painted without the scenery that hides it.
+  if is_lost(scenery.landscape) or is_lost(scenery.hedge) { return }
   if canvas.width != scenery.pixels { set_width(canvas, scenery.pixels) }
 
   // Whatever moves catches more light than the scenery, so that its color can be told at night.

@@ -12,6 +12,9 @@ import ../sitting
 // A hidden tab gets no frames. A longer gap counts as this much, so the round waits for the player.
 const longest_frame = 250
 
+// Whether the browser has restored a canvas, blank, since the scenery was painted.
+var is_wiped = false
+
 pub view Picture() {
   var is_dragging = false
 
@@ -46,9 +49,18 @@ fn drag_marker(event: PointerEvent) {
 
 fn animate(canvas: HTMLCanvasElement) {
   var scenery = Scenery(game.play.level, pixels_across(canvas))
+  for surface in [canvas, scenery.landscape, scenery.hedge] {
+    surface.on_contextrestored(_ => @is_wiped = true)
+  }
+
   var last_frame = await next_frame()
   var clock = RoadClock()
   loop {
+    if @is_wiped or (scenery.level, scenery.pixels) != (game.play.level, pixels_across(canvas)) {
+      @is_wiped = false
+      scenery.repaint(game.play.level, pixels_across(canvas))
+    }
+
     traffic = match sitting.viewing {
       some(shown) => look_sightings(shown.look, shown.now)
       none => sightings(game.shown, clock.now())
@@ -59,9 +71,6 @@ fn animate(canvas: HTMLCanvasElement) {
     real = (frame - last_frame).clamp(0, longest_frame)
     last_frame = frame
     game.advance(clock.tick(real, game.is_slowed))
-    if (scenery.level, scenery.pixels) != (game.play.level, pixels_across(canvas)) {
-      scenery = Scenery(game.play.level, pixels_across(canvas))
-    }
   }
 }
 
