@@ -1,9 +1,9 @@
 // Wherever the page has been scrolled to, what the player needs next has to be in sight.
 import test_tabs { BrowserTab, css, wait }
-import ../playing { cross_at, finish, open_game, text_of, watch }
+import ../playing { cross_at, finish, open_game, open_road, text_of, watch }
 import ../rules/level { Level }
-import ../testing { place }
-import ./screens { Screen, landmarks, layout_fault }
+import ../testing { place, remember_looks, small_too_far }
+import ./screens { Screen, landmarks, layout_fault, screens_for }
 
 with test_tabs
 
@@ -56,4 +56,86 @@ test "so does choosing Night on a narrow one" {
   tab = open_on(screen)
   tab.click("Night, 0 stars")
   expect welcome_fault(tab, screen, :night) is none
+}
+
+test "on every road and screen, there's room for Slow, Sound, the picture and Start" {
+  set_time_limit(240s)
+  level = each(Level.all)
+  tab = open_road(level)
+  for screen in screens_for(level) {
+    tab.resize(screen.width, screen.height)
+    expect (screen, welcome_fault(tab, screen, level)) == (screen, none)
+  }
+}
+
+// Every way from a report to a card that has a Start button.
+type Way = next_road | other_road | same_road | afresh | reload | eye_test
+
+// Takes that way, and returns the road that it leads to.
+fn leave_report(tab: BrowserTab, way: Way) -> Level {
+  match way {
+    :next_road => tab.click("Next road")
+    :other_road => tab.click("Morning, 0 stars")
+    :same_road => tab.click(css("nav button", showing: "Dawn"))
+    :afresh => for button in ["Start afresh", "Forget them"] { tab.click(button) }
+    :reload => tab.reload()
+    :eye_test => tab.click("Take the eye test")
+  }
+
+  wait(500ms)
+  if way is :same_road | :afresh | :reload { :dawn } else { :morning }
+}
+
+test "however the page was scrolled, a report and the card after it open with all that's needed" {
+  set_time_limit(240s)
+  (width, height) = each((320, 553), (480, 280), (844, 340))
+  way = each(Way.all)
+  screen = Screen { width, height }
+  tab = open_on(screen)
+  watch(tab, 3s)
+  tab.press("space")
+  tab.scroll_by(css("h1"), 0, 500)
+  finish(tab)
+  expect shows_verdict(tab, screen) and tab.is_focused("Next road")
+  tab.scroll_by(css(".report h2"), 0, 5000)
+  wait(500ms)
+  level = leave_report(tab, way)
+  expect welcome_fault(tab, screen, level) is none and tab.is_focused("Start")
+}
+
+test "choosing the card that's already showing brings Slow and Sound back too" {
+  screen = Screen { width: 480, height: 280 }
+  tab = open_on(screen)
+  (button, level) = each(("Dawn, 0 stars", Level.dawn), ("Eye test", Level.morning))
+  tab.click(button)
+  tab.scroll_by(css("h1"), 0, 30)
+  expect welcome_fault(tab, screen, level) == "Slow is off the screen"
+  tab.click(button)
+  expect welcome_fault(tab, screen, level) is none
+}
+
+test "the longest report, and the one when time runs out, open at their headlines too" {
+  set_time_limit(240s)
+  (width, height, is_late) = each((320, 480, false), (480, 280, false), (700, 280, true))
+  screen = Screen { width, height }
+  tab = open_road(:night)
+  tab.resize(width, height)
+  watch(tab, if is_late { 30s } else { 9500ms })
+  tab.press("space")
+  while tab.is_visible("No idea") { place(tab, 20_000) }
+  finish(tab)
+  expect shows_verdict(tab, screen) and tab.is_focused("Try again")
+}
+
+test "the eye test's result opens at its first answer" {
+  set_time_limit(120s)
+  (width, height) = each((320, 480), (480, 280), (844, 340))
+  screen = Screen { width, height }
+  tab = open_on(screen)
+  remember_looks(tab, 24, small_too_far)
+  cross_at(tab, 3s)
+  tab.click("Take the eye test")
+  for part in ["h2", ".answer"] {
+    expect screen.shows(tab.bounding_box(css("[data-factor=size] {part}")))
+  }
 }
