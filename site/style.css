@@ -111,8 +111,8 @@ main > footer { text-align: center; }
 .legend li::before { content: ""; width: 1.2em; height: 0.75em; border-radius: 2px; background: var(--key); }
 .legend .round::before { width: 0.75em; border-radius: 50%; }
 
-/* Start takes the focus, so if it lay below the fold, the page would scroll Slow and Sound away. */
-@media (height < 500px) {
+/* Start has to fit on the screen with Slow and Sound. On a narrow one, the welcome takes a line more. */
+@media (height < 500px) or ((width < 400px) and (height < 640px)) {
   .prompt { gap: 0.3rem; padding-block: 0.5rem; }
   .prompt h2 { font-size: 1.2rem; }
 }

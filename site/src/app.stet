@@ -1,5 +1,6 @@
 // Ducklings and the Hedge: a game of judging when hidden traffic will arrive.
 import icons { Icon }
+import router
 import widgets/dialog
 import widgets/shortcuts { Command }
 import ./game
@@ -57,6 +58,12 @@ action start_afresh() {
     sitting.forget()
     game.choose(:dawn)
   }
+}
+
+// A reload would put the welcome card where the report had been scrolled to. Going to the page's
+// own address stops that, and adds nothing to the history.
+task open_at_top {
+  if safe_href(router.url) is some(here) { router.push(here) }
 }
 
 view Page() {

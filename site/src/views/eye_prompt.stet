@@ -2,6 +2,7 @@
 import ../game
 import ../rules/look { look_count }
 import ../sitting
+import ./prompt { scroll_to_top }
 import ./question { Question }
 
 pub view EyePrompt() {
@@ -27,7 +28,7 @@ fn count(index: Int) -> Text { "Look {index + 1} of {look_count}" }
 
 // `answered` is none unless a test has been begun.
 view Explanation(answered: Int?) {
-  <section class="note prompt">
+  <section class="note prompt" on.mount={scroll_to_top()}>
     <h2>"Size or speed?"</h2>
     <p>
       "Watch {look_count} vehicles go behind the hedge. When time freezes, show where each one's "

@@ -2,12 +2,19 @@
 import ../game
 import ../rules/pairs { Factor, Lean, Placing, Verdict, average_miss, verdict }
 import ./eye_chart { caveat }
+import ./prompt { scroll_to_top }
 import ./truth_chart { TruthChart }
 import ./units { meters }
 
 pub view EyeResult(placings: [Placing], last_miss: Int?) {
   // This takes the focus, and not the button, which one Enter too many would press.
-  <section class="note eye-result" aria-label="Your eye test" tabindex="-1" autofocus>
+  <section
+    class="note eye-result"
+    aria-label="Your eye test"
+    tabindex="-1"
+    autofocus
+    on.mount={scroll_to_top()}
+  >
     <div class="answers">
       for factor in Factor.all {
         <Answer factor={factor} found={verdict(placings, factor)}/>

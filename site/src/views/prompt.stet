@@ -2,10 +2,13 @@
 import ../game
 import ./units { seconds }
 
+// After a report has been scrolled through, a short screen would still hide Slow and Sound.
+pub fn scroll_to_top() { Window.scroll("html", 0, 0) }
+
 pub view Welcome() {
   live level = game.play.level
 
-  <section class="note prompt">
+  <section class="note prompt" on.mount={scroll_to_top()}>
     <h2>{@level.title} <small>" {@level.far_lane + 1} lanes"</small></h2>
     <p>
       "Watch the traffic until the hedge hides it, and pick a gap for the whole brood. They need "
@@ -19,8 +22,7 @@ pub view Welcome() {
 pub view Lookout() {
   live can_call = game.play.can_call()
 
-  // After a report has been scrolled through, a short screen would still hide Slow and Sound.
-  <section class="note prompt" on.mount={Window.scroll("html", 0, 0)}>
+  <section class="note prompt" on.mount={scroll_to_top()}>
     <h2>
       if @can_call { "Pick your moment" } else { "Watch the road…" }
     </h2>

@@ -1,3 +1,5 @@
+.verdict { display: grid; gap: inherit; scroll-margin-block: 1.4rem 0.5rem; }
+
 .stars { display: grid; grid-template-columns: repeat(3, 1fr); gap: 0.5rem; }
 
 .stars li {

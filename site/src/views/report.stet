@@ -23,8 +23,11 @@ pub view Report() {
   }
 
   <section class="note report">
-    <h2>{headline(@outcome, is_last: @level.next() is none)}</h2>
-    <p role="status">{explain(@outcome)}</p>
+    // The main button takes the focus, which can scroll a small screen past these.
+    <div id="verdict" class="verdict" on.mount={Window.scroll_into_view("verdict")}>
+      <h2>{headline(@outcome, is_last: @level.next() is none)}</h2>
+      <p role="status">{explain(@outcome)}</p>
+    </div>
     if game.play.crossing?.held_back_for() is some(vehicle) {
       <p class="held-back">
         "The mother held the brood back for the {vehicle.name()}, which was too near to stop."

@@ -3,9 +3,11 @@ import icons { Icon }
 import ../game
 import ../rules/level { Level }
 import ../sitting
+import ./prompt { scroll_to_top }
 
 pub view Roads() {
-  <nav aria-label="Roads">
+  // Choosing the card that's already showing doesn't mount it again.
+  <nav aria-label="Roads" on.click={scroll_to_top()}>
     for level in Level.all {
       stars = game.stars_shown_on(level)
       <button
