@@ -139,3 +139,25 @@ test "the eye test's result opens at its first answer" {
     expect screen.shows(tab.bounding_box(css("[data-factor=size] {part}")))
   }
 }
+
+const slider = "Wind the replay"
+
+fn shows_replay(tab: BrowserTab, screen: Screen) -> Bool {
+  [slider, css("canvas")].all(part => screen.shows(tab.bounding_box(part)))
+}
+
+test "on a phone, the picture is in sight while the replay is wound, and the cursor follows" {
+  set_time_limit(120s)
+  (width, height) = each((390, 664), (320, 480), (667, 375))
+  screen = Screen { width, height }
+  tab = open_on(screen)
+  cross_at(tab, 3500ms)
+  tab.focus(slider)
+  tab.type(slider, "5500")
+  expect tab.attribute(slider, "aria-valuetext") == "5.5 s" and shows_replay(tab, screen)
+  expect text_of(tab, ".roll-call p") == "0 waiting · 4 on the road · 2 across"
+
+  // The axis runs for 44 s, from 4.5 s before the brood has lined up.
+  (cursor, plot) = (tab.bounding_box(css(".cursor")), tab.bounding_box(css(".plot")))
+  expect ((cursor.x - plot.x) / plot.width * 44.0 - 4.5).round_to(1) == 5.5
+}
