@@ -23,7 +23,7 @@ pub fn Screen.shows(self, box: BoundingBox) -> Bool {
 // The points of the picture that the frame crops, the screen leaves out or the card covers.
 // `color_at` can't tell, since it reads the canvas itself.
 pub fn out_of_sight(tab: BrowserTab, screen: Screen, points: [Point]) -> List<Point> {
-  [frame, canvas, card] = tab.bounding_boxes(css(".frame, canvas, .note.prompt"))
+  [frame, canvas, card] = tab.bounding_boxes(css(".frame, canvas, .stage > .note"))
     else panic("the stage has a frame, a canvas and a card")
   scale = canvas.width / scene_width
   points.filter(((x, y)) => {

@@ -3,7 +3,7 @@ import test_tabs { BrowserTab, css, wait }
 import ../playing { cross_at, finish, open_game, open_road, text_of, watch }
 import ../rules/level { Level }
 import ../testing { place, remember_looks, small_too_far }
-import ./screens { Screen, landmarks, layout_fault, screens_for }
+import ./screens { Screen, landmarks, layout_fault, out_of_sight, screens_for }
 
 with test_tabs
 
@@ -160,4 +160,32 @@ test "on a phone, the picture is in sight while the replay is wound, and the cur
   // The axis runs for 44 s, from 4.5 s before the brood has lined up.
   (cursor, plot) = (tab.bounding_box(css(".cursor")), tab.bounding_box(css(".plot")))
   expect ((cursor.x - plot.x) / plot.width * 44.0 - 4.5).round_to(1) == 5.5
+}
+
+// The three rounds end in a short report, one with two guesses, and one with a brood held back.
+test "on every screen, winding the replay shows the slider and the whole picture" {
+  set_time_limit(240s)
+  (level, call) = each((Level.morning, 30s), (Level.dawn, 5s), (Level.night, 9500ms))
+  tab = open_road(level)
+  watch(tab, call)
+  tab.press("space")
+  while tab.is_visible("No idea") { place(tab, 20_000) }
+  finish(tab)
+  for screen in screens_for(level) + [Screen { width: 1200, height: 600 }] {
+    tab.resize(screen.width, screen.height)
+    tab.focus("Slow")
+
+    // Where both show from the top of the page, the player is free to scroll down to the lanes.
+    is_roomy = screen.width >= 1200 and screen.height >= 600
+    if is_roomy { expect (screen, shows_replay(tab, screen)) == (screen, true) }
+    for (start, time) in [("Start afresh", 4000), ("Slow", 5500)] {
+      if is_roomy and start != "Slow" { continue }
+      tab.focus(start)
+      tab.focus(slider)
+      tab.type(slider, "{time}")
+      expect (screen, start, shows_replay(tab, screen)) == (screen, start, true)
+    }
+
+    expect (screen, out_of_sight(tab, screen, landmarks(level, 0))) == (screen, [])
+  }
 }
