@@ -45,7 +45,7 @@ main > footer { text-align: center; }
 .stage { position: relative; display: grid; grid-template-columns: minmax(0, 1fr); gap: 0.75rem; }
 .frame, .note { border-radius: 16px; background: var(--paper); box-shadow: var(--lift); }
 .frame { position: relative; overflow: hidden; align-self: start; }
-.frame canvas { display: block; width: 100%; aspect-ratio: 2; touch-action: manipulation; }
+.frame canvas { display: block; width: 100%; aspect-ratio: 2; touch-action: manipulation; scroll-margin-top: 2px; }
 .frame canvas.guessing { cursor: ew-resize; touch-action: none; }
 
 /* This lies on the sky, where it moves nothing and hides no traffic. A tap on it still makes the call. */

@@ -14,7 +14,7 @@ import ./views/eye_prompt { EyePrompt }
 import ./views/eye_result { EyeResult }
 import ./views/prompt { Lookout, UnderWay, Welcome }
 import ./views/question { Question }
-import ./views/replay { Caption }
+import ./views/replay { Caption, Winder }
 import ./views/report { Report }
 import ./views/roads { Roads }
 import ./views/roll_call { RollCall }
@@ -129,6 +129,7 @@ view Stage() {
       <Picture/>
       <Caption/>
       <WaitingChange/>
+      if @phase == :over { <Winder/> }
       <RollCall play={game.shown}/>
     </div>
     match @phase {

@@ -3,6 +3,7 @@
 
 /* The margins leave room for the lanes' names, the distances, the slider and the openings' labels. */
 .plot { position: relative; margin: 2.8rem 2.4rem 0 4.4rem; font-size: 0.75rem; }
+.plot:not(:has(:global(.scrubber))) { margin-top: 1.4rem; }
 .plot span { position: absolute; white-space: nowrap; pointer-events: none; }
 
 h3 {
