@@ -11,16 +11,18 @@ import test_tabs { BrowserTab, TestColor, becomes_true, css, open_blank_tab, wai
 import ./rules/level { Level }
 import ./scene/camera { Point, scene_width }
 
-pub fn open_game() -> BrowserTab {
+// A touch screen gets larger buttons and text.
+pub fn open_game(has_touch: Bool = false) -> BrowserTab {
   tab = open_blank_tab()
+  if has_touch { tab.add_touch_screen() }
   tab.set_frame_rate(4)
   tab.visit("/?seed=1")
   wait(1s)
   tab
 }
 
-pub fn open_road(level: Level) -> BrowserTab {
-  tab = open_game()
+pub fn open_road(level: Level, has_touch: Bool = false) -> BrowserTab {
+  tab = open_game(has_touch: has_touch)
   tab.click(css("nav button", showing: level.hour))
   wait(1s)
   tab

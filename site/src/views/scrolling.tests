@@ -8,7 +8,7 @@ import ./screens { Screen, landmarks, layout_fault, out_of_sight, screens_for }
 with test_tabs
 
 fn open_on(screen: Screen) -> BrowserTab {
-  tab = open_game()
+  tab = open_game(has_touch: true)
   tab.resize(screen.width, screen.height)
   tab
 }
@@ -61,7 +61,9 @@ test "so does choosing Night on a narrow one" {
 test "on every road and screen, there's room for Slow, Sound, the picture and Start" {
   set_time_limit(240s)
   level = each(Level.all)
-  tab = open_road(level)
+
+  // Each screen gets two roads, of which one has a touch screen.
+  tab = open_road(level, has_touch: Int(level) % 2 == 1)
   for screen in screens_for(level) {
     tab.resize(screen.width, screen.height)
     expect (screen, welcome_fault(tab, screen, level)) == (screen, none)
