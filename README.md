@@ -75,7 +75,7 @@ These are only tested:
 - A graphics reset leaves no trace, and never shows the traffic without the hedge. test/reset.mjs fakes resets in the built page, with the canvases coming back in every order, and compares every frame of a round, three looks and some changes of road.
 - The marker and "Your guess" are painted at the distance that's recorded. That's read from the pixels, for a mini and a van at dawn.
 - The approach, the brood, the path, Go!, Slow and Sound are in sight until the call, and a question shows with its picture, slider and buttons. That's measured on 134 screens, from 320 by 480 and 480 by 280 up, with two roads on each, and with all six on 390 by 700.
-- The welcome card fits the same 134 screens, and so do the picture and the replay's slider while it's wound. Six ways of reaching the welcome card or the eye test's from a scrolled page, and how a report opens, are each tried on a few small ones.
+- The welcome card fits the same 134 screens, with a mouse or a touch screen. With a mouse, so do the picture and the replay's slider while it's wound. Six ways of reaching the welcome card or the eye test's from a scrolled page, and how a report opens, are each tried on a few phones.
 - With Slow on, the traffic, the brood, the countdown and a replay take twice as long, while the eye test and Try again's wait don't. Slow is remembered, and what was saved before it existed opens with it off. Of the phone's pan, only the class that sets its pace is tested, since the test browser skips transitions.
 - Whatever is pressed during a round, in this tab or another, its countdown and roll call keep the pace that it began with. That's tried on six rounds of random presses. On the 134 screens, the line that says a change is waiting stays above the traffic and moves nothing.
 - Each road's hedge is as long as its rules say. At dawn and at night, it's tall enough, and doesn't show where a vehicle is until the last guess is in.

@@ -76,6 +76,12 @@ main > footer { text-align: center; }
   .stage { --height-taken: 108px; }
 }
 
+/* A touch screen's buttons are taller, so the space around them gives way, and the header takes no more. */
+@media (width < 800px) and (pointer: coarse) {
+  main { padding-top: 0.25rem; }
+  main > header { row-gap: 0; }
+}
+
 /* The prompt lies on the meadow where that leaves the road clear, and otherwise beside the picture or below it. */
 @media (orientation: landscape) {
   .stage { grid-template-columns: minmax(0, var(--widest-picture)) 15rem; justify-content: center; }
@@ -112,9 +118,10 @@ main > footer { text-align: center; }
 .legend .round::before { width: 0.75em; border-radius: 50%; }
 
 /* Start has to fit on the screen with Slow and Sound. On a narrow one, the welcome takes a line more. */
-@media (height < 500px) or ((width < 400px) and (height < 640px)) {
+@media (height < 500px) or ((width < 430px) and (height < 640px)) {
   .prompt { gap: 0.3rem; padding-block: 0.5rem; }
   .prompt h2 { font-size: 1.2rem; }
+  .prompt p { font-size: 0.9375rem; }
 }
 
 /* A question's card is tighter than the others, so that its buttons fit below the picture or beside it. So are all of the eye test's. */
