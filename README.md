@@ -15,6 +15,8 @@ It's written in Stet, whose pages are experimental, and has only been tried in C
 3. **Guess.** Time freezes, and you're asked where up to two hidden vehicles have got to. Drag each one or use the arrow keys, and press Enter. Escape skips the question.
 4. **Look back.** A diagram of time against distance shows every safe opening. Press one to watch the brood take it, or wind through your own crossing. Below that, your last 40 guesses show whether you put small, fast vehicles too far away.
 
+A click on Slow, Sound, the chosen road or anything that isn't a control leaves the keys working as they were, and Enter presses a button that you've tabbed to. Any road's button ends a round or a look, even the chosen one's, and Space then starts again.
+
 Each try has new traffic, unless the address ends in something like `?seed=7`. Your stars and guesses are saved in your browser as you go, even if you leave before the report.
 
 ## Slow
@@ -26,7 +28,6 @@ Each try has new traffic, unless the address ends in something like `?seed=7`. Y
 - **Every figure stays in the road's own seconds.** The countdown starts at 30, though it takes a minute. The same call on the same traffic gives the same report, diagram and stars, and they count as usual.
 - **Each sound comes when its event does,** at its usual pitch and length.
 - **The eye test always runs at full pace,** so that one result compares with the next. Slow can be pressed there, and takes effect on the next road.
-- **Clicking it leaves the focus where it was,** so that Space and the arrow keys go on working.
 
 ## The eye test
 
@@ -78,6 +79,7 @@ These are only tested:
 - The welcome card fits the same 134 screens, with a mouse or a touch screen. With a mouse, so do the picture and the replay's slider while it's wound. Six ways of reaching the welcome card or the eye test's from a scrolled page, and how a report opens, are each tried on a few phones.
 - With Slow on, the traffic, the brood, the countdown and a replay take twice as long, while the eye test and Try again's wait don't. Slow is remembered, and what was saved before it existed opens with it off. Of the phone's pan, only the class that sets its pace is tested, since the test browser skips transitions.
 - Whatever is pressed during a round, in this tab or another, its countdown and roll call keep the pace that it began with. That's tried on six rounds of random presses. On the 134 screens, the line that says a change is waiting stays above the traffic and moves nothing.
+- A stray click or tap leaves the focus where it was. That's tried on a grid of spots, in eight parts of the game.
 - Each road's hedge is as long as its rules say. At dawn and at night, it's tall enough, and doesn't show where a vehicle is until the last guess is in.
 - The report and the words beside the chart both mark an early sign, going by the guesses that are kept.
 - The diagram and the words give the right figures, and the diagram's axis fits the longest round.

@@ -3,6 +3,7 @@ import icons { Icon }
 import router
 import widgets/dialog
 import widgets/shortcuts { Command }
+import ./focus
 import ./game
 import ./journal
 import ./sitting
@@ -72,6 +73,7 @@ view Page() {
 
   <main
     class="light"
+    on.mount={focus.keep()}
     on.keydown={
       if @listener.press(event, @commands) is some(shortcut) and not event.repeat { run(shortcut) }
     }
@@ -84,7 +86,7 @@ view Page() {
         aria-pressed={slow.is_on}
         aria-keyshortcuts="S"
         on.click={slow.toggle()}
-        // This leaves the focus where it is, or the next Space would turn Slow off again.
+        // This and Sound leave the focus where it is, or the next Space would press them again.
         on.mousedown={event.prevent_default()}
       >
         <Icon name={if slow.is_on { icons.square_check_big } else { icons.square }}/>
@@ -95,6 +97,7 @@ view Page() {
         aria-label="Sound"
         aria-pressed={sound.is_on}
         on.click={sound.toggle()}
+        on.mousedown={event.prevent_default()}
       >
         <Icon name={if sound.is_on { icons.volume_2 } else { icons.volume_x }}/>
       </button>

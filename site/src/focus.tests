@@ -67,8 +67,12 @@ fn idle_spots(tab: BrowserTab, area: BoundingBox) -> List<BoundingBox> {
     }
   }
 
+  spots.filter(spot => is_clear(tab, spot))
+}
+
+fn is_clear(tab: BrowserTab, spot: BoundingBox) -> Bool {
   controls = tab.bounding_boxes(css("button:enabled, input, summary, canvas"))
-  spots.filter(spot => not controls.any(control => control.overlaps(spot)))
+  not controls.any(control => control.overlaps(spot))
 }
 
 test "no click or tap beside the controls, or on Sound or the chosen road, takes the keys away" {
@@ -77,18 +81,21 @@ test "no click or tap beside the controls, or on Sound or the chosen road, takes
   tab = open_game()
   tab.resize(1000, 440)
   reach(tab, part)
+  surface = css(if part == :confirming { "dialog" } else { "html" })
+  area = tab.bounding_box(surface)
   screen = BoundingBox { x: 0, y: 0, width: 1000, height: 440 }
-  spots =
-    idle_spots(tab, if part == :confirming { tab.bounding_box(css("dialog")) } else { screen })
+  spots = idle_spots(tab, if part == :confirming { area } else { screen })
   expect spots.size >= 10 and tab.is_focused(part.control)
   for index, spot in spots {
-    page = tab.bounding_box(css("html"))
-    (x, y) = (spot.x + 4.0 - page.x, spot.y + 4.0 - page.y)
-    tab.point_at(css("html"), x, y)
+    (x, y) = (spot.x + 4.0 - area.x, spot.y + 4.0 - area.y)
+    tab.point_at(surface, x, y)
     tab.pointer_down()
     tab.pointer_up()
-    if index % 4 == 0 {
-      tab.finger_down(css("html"), x, y)
+
+    // The browser takes a tap near a control for a tap on it.
+    fingertip = BoundingBox { x: spot.x - 24.0, y: spot.y - 24.0, width: 56, height: 56 }
+    if index % 2 == 0 and is_clear(tab, fingertip) {
+      tab.finger_down(surface, x, y)
       tab.finger_up()
     }
 

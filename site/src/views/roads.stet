@@ -6,8 +6,9 @@ import ../sitting
 import ./prompt { scroll_to_top }
 
 pub view Roads() {
-  // Choosing the card that's already showing doesn't mount it again.
-  <nav aria-label="Roads" on.click={scroll_to_top()}>
+  // A card that's already showing isn't mounted again, so it wouldn't scroll or take the focus
+  // back.
+  <nav aria-label="Roads" on.click={scroll_to_top()} on.mousedown={event.prevent_default()}>
     for level in Level.all {
       stars = game.stars_shown_on(level)
       <button
