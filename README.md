@@ -111,8 +111,16 @@ Tests check when each sound is due, at either pace, but nobody has listened to t
 - The timing of a call can't say which vehicle was misjudged, so the game asks. "Consistently farther" means that at least three in four guesses were over a meter too far, once there are five about each sort of vehicle. Small ones are singled out only if no more than half of the large ones were put too far away. The roads are a game and not an experiment: size and speed go together there, and the marker starts at the far end of the hedge, which may pull guesses that way.
 - A firm answer takes twelve guesses of each sort, among the 40 that are kept. With at least five of each but fewer than twelve of either, the answer is followed by "It's only an early sign."
 
+## Limits
+
+- The timing star goes by the opening as the 30 seconds cut it.
+- Space calls whenever a call is possible, wherever the focus is.
+- A second tap on Go! counts as a tap on whatever is then there.
+- "Every screen" means at the usual text size and colors.
+- On the roads, putting every vehicle in one place can earn a firm verdict. Only the eye test rules that out.
+
 ## The code
 
-In site/src, rules/ has no vars or views, scene/ paints the canvas, and views/ has the controls and the diagrams. game.stet holds the round, journal.stet what's saved of the roads, sitting.stet the eye test, and slow.stet whether Slow is on.
+In site/src, rules/ has no vars or views, scene/ paints the canvas, and views/ has the controls and the diagrams. game.stet holds the round and its pace, journal.stet what's saved of the roads, sitting.stet the eye test, and slow.stet whether Slow is on. focus.stet keeps the keys working after a stray click.
 
 The page uses Stet's look, icons, dialog and shortcuts. It leaves out extra/data_table, since the guesses are charts, each with a short key and nothing to sort; tabs, since choosing a road ends the round, which an arrow key shouldn't do; and tooltips, since the only hints are the SVG titles of the diagram's ribbons, which a list below it repeats.
