@@ -44,14 +44,16 @@ main > footer { text-align: center; }
 
 .stage { position: relative; display: grid; grid-template-columns: minmax(0, 1fr); gap: 0.75rem; }
 .frame, .note { border-radius: 16px; background: var(--paper); box-shadow: var(--lift); }
-.frame { position: relative; overflow: hidden; align-self: start; }
+.frame { overflow: hidden; align-self: start; }
 .frame canvas { display: block; width: 100%; aspect-ratio: 2; touch-action: manipulation; scroll-margin-top: 2px; }
 .frame canvas.guessing { cursor: ew-resize; touch-action: none; }
 
 /* This lies on the sky, where it moves nothing and hides no traffic. A tap on it still makes the call. */
+.sky-note { position: relative; z-index: 1; }
+
 .waiting-change {
   position: absolute;
-  top: 1%;
+  top: max(1px, 1.5vmin - 4px);
   right: 0.6em;
   max-width: max(75%, 100% - 5em);
   padding: 0.1em 0.6em;

@@ -129,9 +129,9 @@ view Stage() {
     class.testing={sitting.is_open}
   >
     <div class="frame">
+      <WaitingChange/>
       <Picture/>
       <Caption/>
-      <WaitingChange/>
       if @phase == :over { <Winder/> }
       <RollCall play={game.shown}/>
     </div>
@@ -152,7 +152,7 @@ view Stage() {
 view WaitingChange() {
   live pace = if slow.is_on { "Slow" } else { "Full pace" }
 
-  <div role="status">
+  <div class="sky-note" role="status">
     if game.is_change_waiting {
       <p class="waiting-change">"{@pace} is waiting for this round to end"</p>
     }
