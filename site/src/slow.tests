@@ -294,3 +294,15 @@ test "the crossing and the pan keep the round's pace" {
   expect text_of(tab, ".roll-call p") == "0 waiting · 4 on the road · 2 across"
   expect tab.count(css(".stage.crossing.slowed")) == pace - 1
 }
+
+test "choosing a road ends the wait for a change of pace, and its round is slow" {
+  tab = open_game()
+  tab.click("Start")
+  wait(6s)
+  tab.press("s")
+  expect waiting_change(tab) == "Slow is waiting for this round to end"
+  tab.click("Morning, 0 stars")
+  expect waiting_change(tab) == ""
+  tab.press("space")
+  expect_go_after(tab, 9s)
+}

@@ -102,3 +102,25 @@ test "no press that answers the last look goes on to throw the result away" {
   for key in ["enter", "enter", "space"] { tab.press(key) }
   expect findings(tab).size == 4
 }
+
+test "one pair is too few to say, and starting afresh from its result leaves Sound alone" {
+  set_time_limit(240s)
+  expect [looks[0], looks[11]].map(
+    look => (look.vehicle().name(), Int(look.distance), look.pace.name)
+  ) == [("blue sports car", 25_000, "slow"), ("yellow van", 25_000, "slow")]
+  tab = start_test()
+  take_looks(tab, 0, 24, look => {
+    if look == looks[0] { 23_000 } else if look == looks[11] { 20_000 } else { none }
+  })
+
+  expect findings(tab) == [
+    too_soon,
+    "You put the small one over 1 m farther away in 1 of 1 pair. On average, you put it 3.0 m farther.",
+    too_soon,
+    no_pairs,
+  ]
+  expect text_of(tab, ".miss") == "Your average miss was 3.5 m."
+  for button in ["Sound", "Start afresh", "Forget them"] { tab.click(button) }
+  expect text_of(tab, ".prompt h2") == "Dewdrop Lane 2 lanes" and tab.is_focused("Start")
+  expect tab.attribute("Sound", "aria-pressed") == "false"
+}

@@ -1,6 +1,7 @@
-import test_tabs
-import ../playing { cross_at, open_road, text_of }
+import test_tabs { css }
+import ../playing { cross_at, finish, open_road, text_of, watch }
 import ../rules/level { Level }
+import ../testing { place }
 
 with test_tabs
 
@@ -16,4 +17,37 @@ test "it says nothing of holding back after a good call, or if the driver could 
   tab = open_road(:dawn)
   cross_at(tab, each(3s, 5s))
   expect not text_of(tab, ".report").contains("held")
+}
+
+test "a clean crossing at Night brings everyone home, and there's no next road" {
+  tab = open_road(:night)
+  cross_at(tab, 5250ms)
+  expect text_of(tab, ".report h2") == "Home at last, all six!"
+  expect text_of(tab, ".report [role=status]") == "You set off 0.4 s into an opening of 1.0 s."
+  expect tab.is_visible("Night, 2 stars")
+  expect not tab.is_visible("Next road") and tab.is_focused("Try again")
+  expect tab.texts(css(".strip h3")) == ["Far lane", "Lane 3", "Lane 2", "Near lane"]
+}
+
+// The opening begins 96 ms after this call.
+test "a call that misses by under a tenth of a second is a whisker too early" {
+  tab = open_road(:dawn)
+  cross_at(tab, 17_500ms)
+  expect text_of(tab, ".report [role=status]")
+    .starts_with("The blue van had to brake. You were a whisker too early for the nearest opening.")
+  expect text_of(tab, ".held-back")
+    == "The mother held the brood back for the blue van, which was too near to stop."
+}
+
+test "a guess within half a meter is right where it was, and earns a star after a bad call" {
+  tab = open_road(:dawn)
+  watch(tab, 5s)
+  tab.press("space")
+  for guess in [38_000, 15_000] { place(tab, guess) }
+  finish(tab)
+  expect tab.texts(css(".guesses li")) == [
+    "You put the orange mini right where it was.",
+    "You put the pink van 0.5 m farther away than it was.",
+  ]
+  expect text_of(tab, ".report h2") == "Screech! Quack!" and tab.is_visible("Dawn, 1 star")
 }

@@ -191,3 +191,24 @@ test "on every screen, winding the replay shows the slider and the whole picture
     expect (screen, out_of_sight(tab, screen, landmarks(level, 0))) == (screen, [])
   }
 }
+
+test "on a phone, a right click makes no call, and the report's answer leads to the roads' chart" {
+  set_time_limit(120s)
+  screen = Screen { width: 390, height: 700 }
+  tab = open_game()
+  tab.resize(screen.width, screen.height)
+  watch(tab, 3s)
+  for target in [css("canvas"), "Go!"] {
+    tab.right_click(target)
+    expect text_of(tab, ".prompt h2") == "Pick your moment"
+  }
+
+  wait(500ms)
+  tab.press("space")
+  finish(tab)
+  expect text_of(tab, ".call") == "Your call, 3.5 s"
+  heading = css(".eye-chart h2")
+  expect not screen.shows(tab.bounding_box(heading))
+  tab.click(css(".report button", text: "It's too soon to say."))
+  expect screen.shows(tab.bounding_box(heading))
+}
