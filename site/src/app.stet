@@ -3,18 +3,17 @@ import icons { Icon }
 import router
 import widgets/dialog
 import widgets/shortcuts { Command }
+import ./eye_test
 import ./focus
 import ./game
 import ./journal
-import ./sitting
 import ./slow
 import ./sound
 import ./views/diagram { Diagram }
 import ./views/eye_chart { EyeChart }
-import ./views/eye_prompt { EyePrompt }
+import ./views/eye_prompt { EyeTestWelcome, LookQuestion, LookUnderWay }
 import ./views/eye_result { EyeResult }
-import ./views/prompt { Lookout, UnderWay, Welcome }
-import ./views/question { Question }
+import ./views/prompt { Lookout, RoadQuestion, UnderWay, Welcome }
 import ./views/replay { Caption, Winder }
 import ./views/report { Report }
 import ./views/roads { Roads }
@@ -23,21 +22,23 @@ import ./views/stage { Picture }
 
 // No handler forgets the player's stars, guesses or eye tests without asking first.
 claim before journal.forget() { dialog.confirm returned true }
-claim before sitting.forget() { dialog.confirm returned true }
+claim before eye_test.forget() { dialog.confirm returned true }
 
 // Nothing that's done in the eye test reaches the roads' stars or guesses.
-claim before journal.record(_, _) { not sitting.is_open }
+claim before journal.record(_, _) { game.activity is :road(_) }
 
 type Shortcut = go | skip | slow
 
 // At other times, Space presses the main button, which has the focus.
-live phase_commands: List<Command<Shortcut>> = match game.play.phase {
-  :watching => [Command { id: Shortcut.go, label: "Go", keys: "space" }]
-  _ if game.query is not none => [Command { id: Shortcut.skip, label: "No idea", keys: "escape" }]
+live card_commands: List<Command<Shortcut>> = match game.card {
+  :lookout => [Command { id: Shortcut.go, label: "Go", keys: "space" }]
+  :question(_) | :look_question(_, _) => [
+    Command { id: Shortcut.skip, label: "No idea", keys: "escape" },
+  ]
   else => []
 }
 
-live commands = @phase_commands + [Command { id: Shortcut.slow, label: "Slow", keys: "s" }]
+live commands = @card_commands + [Command { id: Shortcut.slow, label: "Slow", keys: "s" }]
 
 fn run(shortcut: Shortcut) {
   match shortcut {
@@ -56,7 +57,7 @@ action start_afresh() {
     is_destructive: true,
   ) {
     journal.forget()
-    sitting.forget()
+    eye_test.forget()
     game.choose(:dawn)
   }
 }
@@ -69,7 +70,6 @@ task open_at_top {
 
 view Page() {
   var listener = shortcuts.Listener()
-  live phase = game.play.phase
 
   <main
     class="light"
@@ -102,16 +102,16 @@ view Page() {
         <Icon name={if sound.is_on { icons.volume_2 } else { icons.volume_x }}/>
       </button>
     </header>
-    if sitting.outcome is some(placings) {
-      <EyeResult placings={placings} last_miss={sitting.latest?.last_miss}/>
+    if game.card is :eye_test_result(placings) {
+      <EyeResult placings={placings} last_miss={eye_test.latest?.last_miss}/>
     } else {
       <Stage/>
     }
-    if @phase == :over {
-      <Diagram/>
+    if game.card is :report(play) {
+      <Diagram play={play}/>
       <EyeChart/>
     }
-    if @phase == :over or sitting.outcome is not none {
+    if game.card is :report(_) | :eye_test_result(_) {
       <footer><button class="ghost" on.click={start_afresh()}>"Start afresh"</button></footer>
     }
     <dialog.ConfirmDialog/>
@@ -119,32 +119,33 @@ view Page() {
 }
 
 view Stage() {
-  live phase = game.play.phase
-
   <div
     class="stage"
-    class.crossing={@phase == :crossing}
-    class.over={@phase == :over}
+    class.crossing={game.card is :under_way}
+    class.over={game.card is :report(_)}
     class.slowed={game.is_slowed}
-    class.testing={sitting.is_open}
+    class.testing={game.chosen_road is none}
   >
     <div class="frame">
       <WaitingChange/>
       <Picture/>
-      <Caption/>
-      if @phase == :over { <Winder/> }
-      <RollCall play={game.shown}/>
-    </div>
-    match @phase {
-      :ready => if sitting.is_open { <EyePrompt/> } else { <Welcome key={game.play.level}/> }
-      :watching => <Lookout/>
-      :guessing => if game.query is some(query) {
-        <Question key={query.vehicle} query={query}>
-          "Time is frozen. Drag it, or use the arrow keys."
-        </Question>
+      if game.card is :report(play) {
+        <Caption play={play}/>
+        <Winder/>
       }
-      :crossing => <UnderWay/>
-      :over | :still => <Report/>
+      <RollCall/>
+    </div>
+    match game.card {
+      :welcome => <Welcome key={game.level}/>
+      :lookout => <Lookout/>
+      :question(query) => <RoadQuestion query={query}/>
+      :under_way => <UnderWay/>
+      :report(play) => <Report play={play}/>
+      :eye_test_welcome => <EyeTestWelcome/>
+      :look(index) => <LookUnderWay index={index}/>
+      :look_question(index, query) => <LookQuestion index={index} query={query}/>
+      // The result is shown in place of the whole stage.
+      :eye_test_result(_) => {}
     }
   </div>
 }

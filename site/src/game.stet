@@ -1,49 +1,21 @@
-// The round that's being played.
+// What's showing, and who takes each press and each frame.
 import router
+import ./attempt { Attempt }
+import ./eye_test { Viewing }
 import ./journal
-import ./rules/cues { cues_since }
-import ./rules/guess { road_query }
+import ./rules/guess { Query }
 import ./rules/level { Level }
-import ./rules/look { test_road }
+import ./rules/look { waiting_brood }
+import ./rules/pairs { Placing }
 import ./rules/play { Play }
-import ./rules/traffic { make_round }
-import ./sitting
+import ./scene/roadway { Sighting, look_sightings, sightings }
 import ./slow
-import ./sound
 
-pub var play = new_play(:dawn)
+// The player is on a road or in the eye test, and choosing one drops the other. The eye test has no
+// viewing before its first look or after its last.
+pub type Activity = road(Attempt) | eye_test(Viewing?)
 
-// The brood waits for as long as the eye test shows.
-tested claim if sitting.is_open { @play.phase == :ready and @replay is none }
-
-// A round keeps the pace that it began with, or a hidden vehicle would seem to change speed.
-var began_slow = false
-live is_in_round = @play.phase is :watching | :guessing | :crossing
-pub live is_change_waiting = @is_in_round and slow.is_on != @began_slow
-
-// The eye test is never slowed, so that one result compares with the next.
-pub live is_slowed = if @is_in_round { @began_slow } else { slow.is_on and not sitting.is_open }
-
-pub live query = if sitting.is_open {
-  sitting.query
-} else {
-  @play.to_place.first().map(vehicle => road_query(vehicle, @play.level.hedge()))
-}
-
-// Where the player has put the vehicle that's being asked about, if they've moved it.
-pub var marker: Int? = none
-
-// A finished round can be looked at again. That leaves `play`, and so the result, as it was.
-var replay: Play? = none
-pub live shown = @replay else @play
-
-// Stars are saved as they're earned, but showing them before the report would give the result away.
-var stars_before_call = 0
-
-pub fn stars_shown_on(level: Level) -> Int {
-  is_in_suspense = level == @play.level and @play.phase is :guessing | :crossing
-  if is_in_suspense { @stars_before_call } else { journal.best_on(level) }
-}
+pub var activity = Activity.road(Attempt(:dawn, new_seed()))
 
 // With "?seed=7" in the address, each road always has the same traffic, and a new test the same
 // looks.
@@ -51,39 +23,99 @@ fn new_seed() -> Int {
   router.query("seed")?.to_int() else Random.below(1_000_000_000)
 }
 
-fn new_play(level: Level) -> Play { Play(level, make_round(level, new_seed())) }
+// Every card that the page can show, a road's and then the eye test's. `index` counts from 0.
+pub type Card =
+  | welcome
+  | lookout
+  | question(Query)
+  | under_way
+  | report(Play)
+  | eye_test_welcome
+  | look(index: Int)
+  | look_question(index: Int, query: Query)
+  | eye_test_result(List<Placing>)
 
-pub fn start() {
-  sound.wake()
-  @began_slow = slow.is_on
-  @play.start()
+pub live card: Card = match @activity {
+  :road(attempt) => match attempt.play.phase {
+    :ready => :welcome
+    :watching => :lookout
+    :guessing => :question(attempt.query() else panic("time is frozen only for a question"))
+    :crossing => :under_way
+    :over | :still => :report(attempt.play)
+  }
+  :eye_test(some(viewing)) if viewing.look.is_frozen_at(viewing.now) =>
+    :look_question(viewing.index, viewing.look.query())
+  :eye_test(some(viewing)) => :look(viewing.index)
+  :eye_test(none) => match eye_test.latest?.placings() {
+    some(placings) => :eye_test_result(placings)
+    none => :eye_test_welcome
+  }
 }
 
-pub fn choose(level: Level) {
-  @play = new_play(level)
-  @replay = none
+pub live query: Query? = match @card {
+  :question(asked) | :look_question(_, asked) => asked
+  else => none
+}
+
+// Where the player has put the vehicle that's being asked about, if they've moved it.
+pub var marker: Int? = none
+
+// The picture and the roll call are drawn from this. It changes with each frame, so a view that
+// needs only the road reads `level`.
+pub live shown: Play = match @activity {
+  :road(attempt) => attempt.shown()
+  :eye_test(_) => waiting_brood
+}
+
+pub live level = @shown.level
+
+// The brood waits for as long as the eye test shows.
+tested claim if @activity is :eye_test(_) { @shown.phase == :ready }
+
+pub fn traffic(clock: Int) -> List<Sighting> {
+  match @activity {
+    :eye_test(some(viewing)) => look_sightings(viewing.look, viewing.now)
+    :eye_test(none) | :road(_) => sightings(@shown, clock)
+  }
+}
+
+// The eye test is never slowed, so that one result compares with the next.
+pub live is_slowed = @activity is :road(attempt) and attempt.is_slowed(slow.is_on)
+pub live is_change_waiting = @chosen_road is not none and @is_slowed != slow.is_on
+
+// It's none in the eye test.
+pub live chosen_road: Level? = if @activity is :road(attempt) { attempt.play.level } else { none }
+
+live stars_in_suspense = if @activity is :road(attempt) {
+  attempt.stars_in_suspense()
+} else {
+  none
+}
+
+pub fn stars_shown_on(level: Level) -> Int {
+  if level == @chosen_road and @stars_in_suspense is some(stars) { return stars }
+  journal.best_on(level)
+}
+
+// These are taken by a road and the eye test alike.
+
+pub fn choose(level: Level) { switch_to(:road(Attempt(level, new_seed()))) }
+
+pub fn choose_eye_test() { switch_to(:eye_test(none)) }
+
+pub fn begin_eye_test() {
+  eye_test.begin(new_seed())
+  switch_to(:eye_test(eye_test.next_viewing()))
+}
+
+fn switch_to(next: Activity) {
+  @activity = next
   @marker = none
-  sitting.leave()
 }
 
-// The test is taken beside a round that never starts, so the brood waits throughout.
-pub fn choose_eye_test() {
-  choose(test_road)
-  sitting.open()
-}
-
-pub fn begin_eye_test() { sitting.begin(new_seed()) }
-
-pub fn try_again() {
-  choose(@play.level)
-  start()
-}
-
-pub fn call() {
-  if sitting.is_open or not @play.can_call() { return }
-  @stars_before_call = journal.best_on(@play.level)
-  @play.call()
-  journal.record(@play, [])
+pub fn advance(elapsed: Size) {
+  if @shown.is_running() and edit @activity is :road(attempt) { attempt.advance(elapsed) }
+  if @card is :look(_) and edit @activity is :eye_test(some(viewing)) { viewing.now += elapsed }
 }
 
 pub fn move_marker(distance: Int) {
@@ -98,21 +130,38 @@ pub fn confirm_guess() {
 pub fn skip_guess() { answer(none) }
 
 fn answer(distance: Int?) {
+  if @query is none { return }
   @marker = none
-  if sitting.is_open { return sitting.answer(distance) }
-  recorded = @play.guesses.size
-  @play.answer(distance)
-  journal.record(@play, @play.guesses[recorded..])
+  match @activity {
+    :road(_) => on_road(attempt => attempt.answer(distance))
+    :eye_test(some(viewing)) => {
+      eye_test.answer(viewing, distance)
+      switch_to(:eye_test(eye_test.next_viewing()))
+    }
+    :eye_test(none) => {}
+  }
 }
 
-pub fn replay_call(time: Int) { @replay = @play.rerun(time) }
+// These are taken only by a road, and do nothing in the eye test.
 
-pub fn wind_to(time: Int) { @replay = @shown.still_at(time) }
+pub fn start() { on_road(attempt => attempt.start()) }
 
-pub fn advance(elapsed: Size) {
-  sitting.advance(elapsed)
-  if not @shown.is_running() { return }
-  since = @shown.now
-  if edit @replay is some(replay) { replay.advance(elapsed) } else { @play.advance(elapsed) }
-  for cue in cues_since(@shown, since) { sound.play(cue) }
+pub fn call() { on_road(attempt => attempt.call()) }
+
+pub fn replay_call(time: Int) { on_road(attempt => attempt.replay_call(time)) }
+
+pub fn wind_to(time: Int) { on_road(attempt => attempt.wind_to(time)) }
+
+pub fn try_again() {
+  road = @chosen_road else return
+  choose(road)
+  start()
+}
+
+// It works on a copy, since app.stet's claim about saving reads `activity` while `change` runs.
+fn on_road(change: fn(edit Attempt)) {
+  :road(current) = @activity else return
+  var attempt = current
+  change(edit attempt)
+  @activity = :road(attempt)
 }

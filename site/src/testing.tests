@@ -44,6 +44,11 @@ pub fn remember_looks(tab: BrowserTab, count: Int, guess: fn(Look) -> Int?) {
   tab.store(:local, "eye_test", json.encode(taken))
 }
 
+// Saves a test that has these looks, and no answers yet.
+pub fn remember_new_test(tab: BrowserTab, chosen: [Look]) {
+  tab.store(:local, "eye_test", json.encode(test_to_take(none, chosen)))
+}
+
 pub fn small_too_far(look: Look) -> Int {
   if look.kind.build == :small { look.distance + 5000 } else { look.distance }
 }

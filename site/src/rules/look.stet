@@ -1,13 +1,26 @@
 // The eye test's looks. In each, one vehicle drives in behind the hedge, and time freezes.
 import json { Json }
 import random { Rng }
+import ./brood { Brood }
 import ./guess { Query }
 import ./level { Level }
+import ./play { Play }
+import ./round { Round, time_limit }
 import ./span { Span }
 import ./vehicle { Build, Kind, Paint, Speed, Vehicle }
 
-pub const test_road = Level.morning
+const test_road = Level.morning
 pub const look_count = 24
+
+// What every look is shown against: the brood, waiting by an empty road.
+pub const waiting_brood = Play(test_road, empty_road())
+
+fn empty_road() -> Round {
+  Round(test_road.far_lane, Brood { delays: [0, 0, 0, 0, 0, 0, 0] }, [], Span {
+    from: 0,
+    to: time_limit,
+  })
+}
 
 // Every vehicle's nose can be put anywhere that the hedge hides a bus. If short ones could go
 // farther back, pushing each to the end would look like a bias.

@@ -1,5 +1,4 @@
 // The diagram of time against distance, with a strip for each lane.
-import ../game
 import ../rules/play { Play }
 import ../rules/road { Lane }
 import ../rules/round { time_limit }
@@ -9,9 +8,7 @@ import ./replay { Scrubber, watch_call }
 import ./ribbons { braked_ribbon, distances, percent_along, steady_ribbon, times, x_of, y_of }
 import ./units { seconds }
 
-pub view Diagram() {
-  live play = game.play
-
+pub view Diagram(play: Play) {
   <section class="note diagram">
     <header>
       <h2>"Time against distance"</h2>
@@ -19,14 +16,14 @@ pub view Diagram() {
     </header>
     <div class="plot">
       <Scrubber/>
-      <Openings play={@play}/>
-      for lane in reverse 0..=@play.round.far_lane { <Strip play={@play} lane={lane}/> }
+      <Openings play={play}/>
+      for lane in reverse 0..=play.round.far_lane { <Strip play={play} lane={lane}/> }
       <div class="axis" aria-hidden="true">
         for time in 0..=time_limit by 5000 {
           <span style.left="{percent_along(times, time)}%">"{time / 1000} s"</span>
         }
       </div>
-      if @play.crossing is some(crossing) {
+      if play.crossing is some(crossing) {
         <div class="call" style.left="{percent_along(times, crossing.call)}%">
           <span>"Your call, {seconds(crossing.call)}"</span>
         </div>
@@ -37,7 +34,7 @@ pub view Diagram() {
       "thicker one is longer. An opening is when the gaps in all the lanes line up. "
       "Press one to watch the brood take it."
     </p>
-    <Speeds play={@play}/>
+    <Speeds play={play}/>
   </section>
 }
 

@@ -1,12 +1,10 @@
 // These read the canvas back during a look, and place its vehicle by the picture.
-import json
 import test_tabs { BrowserTab, TestColor, css, wait }
 import ../playing { color_at, open_game }
-import ../rules/eye_test { test_to_take }
 import ../rules/look { Look }
 import ../rules/vehicle { Kind }
 import ../scene/camera { Point, project, scene_width }
-import ../testing { wait_for_question }
+import ../testing { remember_new_test, wait_for_question }
 
 with test_tabs
 
@@ -15,8 +13,7 @@ const van = Look { kind: :van, paint: :pink, pace: :slow, distance: 20_000, star
 // Carries on with a saved test whose looks are these, over and over.
 fn watch_looks(looks: [Look]) -> BrowserTab {
   tab = open_game()
-  all = List.filled_by(24, index => looks[index % looks.size])
-  tab.store(:local, "eye_test", json.encode(test_to_take(none, all)))
+  remember_new_test(tab, List.filled_by(24, index => looks[index % looks.size]))
   tab.click("Eye test")
   tab.click("Carry on")
   tab

@@ -1,18 +1,18 @@
-// The card that says what to do next.
+// The cards that say what to do next on a road.
 import ../game
+import ../rules/guess { Query }
+import ./question { Question }
 import ./units { seconds }
 
 // After a report has been scrolled through, a short screen would still hide Slow and Sound.
 pub fn scroll_to_top() { Window.scroll("html", 0, 0) }
 
 pub view Welcome() {
-  live level = game.play.level
-
   <section class="note prompt" on.mount={scroll_to_top()}>
-    <h2>{@level.title} <small>" {@level.far_lane + 1} lanes"</small></h2>
+    <h2>{game.level.title} <small>" {game.level.far_lane + 1} lanes"</small></h2>
     <p>
       "Watch the traffic until the hedge hides it, and pick a gap for the whole brood. They need "
-      <strong>{seconds(game.play.round.brood.time_in(@level.far_lane).to)}</strong>
+      <strong>{seconds(game.shown.round.brood.time_in(game.level.far_lane).to)}</strong>
       " to get over."
     </p>
     <footer><button class="primary" autofocus on.click={game.start()}>"Start"</button></footer>
@@ -20,7 +20,7 @@ pub view Welcome() {
 }
 
 pub view Lookout() {
-  live can_call = game.play.can_call()
+  live can_call = game.shown.can_call()
 
   <section class="note prompt" on.mount={scroll_to_top()}>
     <h2>
@@ -46,10 +46,16 @@ pub view Lookout() {
         "Go!"
       </button>
       if @can_call {
-        <span role="timer">"{game.play.seconds_left()} s left"</span>
+        <span role="timer">"{game.shown.seconds_left()} s left"</span>
       }
     </footer>
   </section>
+}
+
+pub view RoadQuestion(query: Query) {
+  <Question key={query.vehicle} query={query}>
+    "Time is frozen. Drag it, or use the arrow keys."
+  </Question>
 }
 
 pub view UnderWay() {

@@ -1,5 +1,6 @@
 // The controls for looking back over a finished round.
 import ../game
+import ../rules/play { Play }
 import ./ribbons { percent_along, times }
 import ./units { seconds }
 
@@ -57,10 +58,10 @@ view Slider() {
 }
 
 // Says so when the picture shows a call that the player didn't make.
-pub view Caption() {
+pub view Caption(play: Play) {
   live call = game.shown.crossing?.call
 
-  if @call is some(time) and @call != game.play.crossing?.call {
+  if @call is some(time) and @call != play.crossing?.call {
     <p class="caption">"If you had set off at {seconds(time)}…"</p>
   }
 }

@@ -2,6 +2,7 @@
 import ../game
 import ../rules/guess { Guess }
 import ../rules/outcome { Outcome, outcome_of }
+import ../rules/play { Play }
 import ../rules/stars { Star, stars_for }
 import ../rules/vehicle { Vehicle }
 import ./eye_chart { Conclusion }
@@ -11,10 +12,10 @@ import ./units { meters, seconds }
 // For this long after time runs out, a press is taken for a call that came too late.
 const late_call_time = 1500ms
 
-pub view Report() {
-  var expects_late_call = game.play.crossing is none
-  live outcome = outcome_of(game.play.crossing)
-  live level = game.play.level
+pub view Report(play: Play) {
+  var expects_late_call = play.crossing is none
+  live outcome = outcome_of(play.crossing)
+  live level = play.level
   live next = if @outcome is :clean(_, _) { @level.next() } else { none }
 
   task wait_for_late_call {
@@ -28,14 +29,14 @@ pub view Report() {
       <h2>{headline(@outcome, is_last: @level.next() is none)}</h2>
       <p role="status">{explain(@outcome)}</p>
     </div>
-    if game.play.crossing?.held_back_for() is some(vehicle) {
+    if play.crossing?.held_back_for() is some(vehicle) {
       <p class="held-back">
         "The mother held the brood back for the {vehicle.name()}, which was too near to stop."
       </p>
     }
-    <Stars earned={stars_for(game.play)}/>
+    <Stars earned={stars_for(play)}/>
     <ul class="guesses">
-      for guess in game.play.guesses key guess.vehicle { <li>{explain_guess(guess)}</li> }
+      for guess in play.guesses key guess.vehicle { <li>{explain_guess(guess)}</li> }
     </ul>
     <Conclusion/>
     <footer>
@@ -50,7 +51,7 @@ pub view Report() {
       >
         "Try again"
       </button>
-      if game.play.crossing is some(crossing) {
+      if play.crossing is some(crossing) {
         <button class="ghost" on.click={watch_call(crossing.call)}>"Replay"</button>
       }
     </footer>

@@ -2,7 +2,6 @@
 import icons { Icon }
 import ../game
 import ../rules/level { Level }
-import ../sitting
 import ./prompt { scroll_to_top }
 
 pub view Roads() {
@@ -13,14 +12,14 @@ pub view Roads() {
       stars = game.stars_shown_on(level)
       <button
         aria-label="{level.hour}, {stars.with_noun("star", "stars")}"
-        aria-pressed={level == game.play.level and not sitting.is_open}
+        aria-pressed={game.chosen_road == level}
         on.click={game.choose(level)}
       >
         {level.hour}
         <small>"{"★".repeat(stars)}{"☆".repeat(3 - stars)}"</small>
       </button>
     }
-    <button aria-pressed={sitting.is_open} on.click={game.choose_eye_test()}>
+    <button aria-pressed={game.chosen_road is none} on.click={game.choose_eye_test()}>
       "Eye test"
       <small><Icon name={icons.eye}/></small>
     </button>

@@ -5,9 +5,7 @@ import ../rules/road { lane_middle }
 import ../rules/road_clock { RoadClock }
 import ../scene/camera { distance_under, meters, scene_width }
 import ../scene/landscape { share_with_path }
-import ../scene/roadway { look_sightings, sightings }
 import ../scene/scene { Scenery, paint_scene }
-import ../sitting
 
 // A hidden tab gets no frames. A longer gap counts as this much, so the round waits for the player.
 const longest_frame = 250
@@ -27,7 +25,7 @@ pub view Picture() {
   <canvas
     id="picture"
     class.guessing={game.query is not none}
-    style.--share-with-path={share_with_path(game.play.level.far_lane)}
+    style.--share-with-path={share_with_path(game.level.far_lane)}
     role="img"
     aria-label="A mother duck and six ducklings, by a road that passes behind a hedge"
     on.pointerdown={press(event)}
@@ -48,7 +46,7 @@ fn drag_marker(event: PointerEvent) {
 }
 
 fn animate(canvas: HTMLCanvasElement) {
-  var scenery = Scenery(game.play.level, pixels_across(canvas))
+  var scenery = Scenery(game.level, pixels_across(canvas))
   for surface in [canvas, scenery.landscape, scenery.hedge] {
     surface.on_contextrestored(_ => @is_wiped = true)
   }
@@ -56,16 +54,12 @@ fn animate(canvas: HTMLCanvasElement) {
   var last_frame = await next_frame()
   var clock = RoadClock()
   loop {
-    if @is_wiped or (scenery.level, scenery.pixels) != (game.play.level, pixels_across(canvas)) {
+    if @is_wiped or (scenery.level, scenery.pixels) != (game.level, pixels_across(canvas)) {
       @is_wiped = false
-      scenery.repaint(game.play.level, pixels_across(canvas))
+      scenery.repaint(game.level, pixels_across(canvas))
     }
 
-    traffic = match sitting.viewing {
-      some(shown) => look_sightings(shown.look, shown.now)
-      none => sightings(game.shown, clock.now())
-    }
-
+    traffic = game.traffic(clock.now())
     paint_scene(canvas, scenery, game.shown, traffic, game.query, game.marker, clock.now())
     frame = await next_frame()
     real = (frame - last_frame).clamp(0, longest_frame)
