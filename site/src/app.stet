@@ -10,15 +10,10 @@ import ./journal
 import ./slow
 import ./sound
 import ./views/diagram { Diagram }
-import ./views/eye_chart { EyeChart }
-import ./views/eye_prompt { EyeTestWelcome, LookQuestion, LookUnderWay }
-import ./views/eye_result { EyeResult }
-import ./views/prompt { Lookout, RoadQuestion, UnderWay, Welcome }
-import ./views/replay { Caption, Winder }
-import ./views/report { Report }
+import ./views/eye_test_result { EyeTestResult }
 import ./views/roads { Roads }
-import ./views/roll_call { RollCall }
-import ./views/stage { Picture }
+import ./views/roads_chart { RoadsChart }
+import ./views/stage { Stage }
 
 // No handler forgets the player's stars, guesses or eye tests without asking first.
 claim before journal.forget() { dialog.confirm returned true }
@@ -103,59 +98,17 @@ view Page() {
       </button>
     </header>
     if game.card is :eye_test_result(placings) {
-      <EyeResult placings={placings} last_miss={eye_test.latest?.last_miss}/>
+      <EyeTestResult placings={placings} last_miss={eye_test.latest?.last_miss}/>
     } else {
       <Stage/>
     }
     if game.card is :report(play) {
       <Diagram play={play}/>
-      <EyeChart/>
+      <RoadsChart/>
     }
     if game.card is :report(_) | :eye_test_result(_) {
       <footer><button class="ghost" on.click={start_afresh()}>"Start afresh"</button></footer>
     }
     <dialog.ConfirmDialog/>
   </main>
-}
-
-view Stage() {
-  <div
-    class="stage"
-    class.crossing={game.card is :under_way}
-    class.over={game.card is :report(_)}
-    class.slowed={game.is_slowed}
-    class.testing={game.chosen_road is none}
-  >
-    <div class="frame">
-      <WaitingChange/>
-      <Picture/>
-      if game.card is :report(play) {
-        <Caption play={play}/>
-        <Winder/>
-      }
-      <RollCall/>
-    </div>
-    match game.card {
-      :welcome => <Welcome key={game.level}/>
-      :lookout => <Lookout/>
-      :question(query) => <RoadQuestion query={query}/>
-      :under_way => <UnderWay/>
-      :report(play) => <Report play={play}/>
-      :eye_test_welcome => <EyeTestWelcome/>
-      :look(index) => <LookUnderWay index={index}/>
-      :look_question(index, query) => <LookQuestion index={index} query={query}/>
-      // The result is shown in place of the whole stage.
-      :eye_test_result(_) => {}
-    }
-  </div>
-}
-
-view WaitingChange() {
-  live pace = if slow.is_on { "Slow" } else { "Full pace" }
-
-  <div class="sky-note" role="status">
-    if game.is_change_waiting {
-      <p class="waiting-change">"{@pace} is waiting for this round to end"</p>
-    }
-  </div>
 }

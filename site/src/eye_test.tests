@@ -35,7 +35,7 @@ test "a test is carried on after a round and a reload, and leaves the roads' jou
   expect tab.stored(:local, "journal") == journal
   tab.click("Dawn, 2 stars")
   watch(tab, 31s)
-  expect tab.count(css(".eye-chart .dot")) == 10
+  expect tab.count(css(".roads-chart .dot")) == 10
 }
 
 test "starting afresh forgets the tests, once the player has said yes" {

@@ -97,7 +97,7 @@ test "a bad call and its guesses count as usual" {
     "You put the orange mini 8.2 m nearer than it was.",
     "You put the pink van 5.5 m farther away than it was.",
   ]
-  expect tab.count(css(".eye-chart .dot")) == 2
+  expect tab.count(css(".roads-chart .dot")) == 2
 }
 
 test "the welcome, the report, the diagram and what's saved are the same at either pace" {
@@ -108,7 +108,7 @@ test "the welcome, the report, the diagram and what's saved are the same at eith
     if time == 19s { tab.click("Slow") }
     welcome = text_of(tab, ".prompt")
     call_late_and_guess(tab, time)
-    words = text_of(tab, "nav, .report, .diagram, .eye-chart")
+    words = text_of(tab, "nav, .report, .diagram, .roads-chart")
     shapes = tab.bounding_boxes(css(".diagram svg *, .opening, .call"))
     journal = tab.stored(:local, "journal")
     tab.close()
@@ -206,7 +206,7 @@ test "what was saved before there was a Slow button opens, with Slow off" {
   expect tab.attribute("Sound", "aria-pressed") == "false" and tab.is_visible("Dawn, 2 stars")
   call_after(tab, 8s)
   wait_for_report(tab)
-  expect text_of(tab, ".call") == "Your call, 3.5 s" and tab.count(css(".eye-chart .dot")) == 1
+  expect text_of(tab, ".call") == "Your call, 3.5 s" and tab.count(css(".roads-chart .dot")) == 1
   tab.click("Eye test")
   expect text_of(tab, ".count") == "Look 4 of 24"
 }

@@ -53,33 +53,33 @@ fn Tally.is_consistent(self, times: Int) -> Bool { 4 * times >= 3 * @count }
 pub type Finding = too_few | small_farther | all_farther | small_nearer | no_pattern
 
 pub fn finding(judgments: [Judgment]) -> Finding {
-  spec fast = tally(judgments, :small)
-  spec slow = tally(judgments, :large)
-  claim (result == :too_few) == (fast.count < 5 or slow.count < 5)
+  spec small = tally(judgments, :small)
+  spec large = tally(judgments, :large)
+  claim (result == :too_few) == (small.count < 5 or large.count < 5)
   claim if result != :too_few {
-    (result is :small_farther | :all_farther) == (4 * fast.farther >= 3 * fast.count)
-      and (result == :small_nearer) == (4 * fast.nearer >= 3 * fast.count)
+    (result is :small_farther | :all_farther) == (4 * small.farther >= 3 * small.count)
+      and (result == :small_nearer) == (4 * small.nearer >= 3 * small.count)
   }
 
   // Whatever the player is told about the large vehicles is true of at least half of them.
-  claim if result == :small_farther { 2 * slow.farther <= slow.count }
-  claim if result == :all_farther { 2 * slow.farther >= slow.count }
+  claim if result == :small_farther { 2 * large.farther <= large.count }
+  claim if result == :all_farther { 2 * large.farther >= large.count }
 
-  (small, large) = (tally(judgments, :small), tally(judgments, :large))
-  if min(small.count, large.count) < enough_guesses { return :too_few }
-  if small.is_consistent(small.nearer) { return :small_nearer }
-  if not small.is_consistent(small.farther) { return :no_pattern }
-  if large.farther > large.count / 2 { :all_farther } else { :small_farther }
+  (of_small, of_large) = (tally(judgments, :small), tally(judgments, :large))
+  if min(of_small.count, of_large.count) < enough_guesses { return :too_few }
+  if of_small.is_consistent(of_small.nearer) { return :small_nearer }
+  if not of_small.is_consistent(of_small.farther) { return :no_pattern }
+  if of_large.farther > of_large.count / 2 { :all_farther } else { :small_farther }
 }
 
 // Whether the finding has to be given as only an early sign.
 pub fn is_early_sign(judgments: [Judgment]) -> Bool {
-  spec fast = judgments.count(one => one.build == :small)
-  spec slow = judgments.count(one => one.build == :large)
-  claim result == (fast >= 5 and slow >= 5 and (fast < 12 or slow < 12))
+  spec small = judgments.count(one => one.build == :small)
+  spec large = judgments.count(one => one.build == :large)
+  claim result == (small >= 5 and large >= 5 and (small < 12 or large < 12))
 
-  // No verdict is given as firm on fewer than twelve guesses of either sort.
-  claim if finding(judgments) != :too_few and not result { fast >= 12 and slow >= 12 }
+  // No finding is given as firm on fewer than twelve guesses of either sort.
+  claim if finding(judgments) != :too_few and not result { small >= 12 and large >= 12 }
 
   fewest = min(tally(judgments, :small).count, tally(judgments, :large).count)
   enough_guesses <= fewest < firm_guesses

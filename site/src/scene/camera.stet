@@ -12,12 +12,12 @@ pub type Point = (F64, F64)
 const vanishing_x = -850.0
 const vanishing_y = 80.0
 
-pub fn meters(millimeters: Int) -> F64 { F64(millimeters) / 1000.0 }
+pub fn to_meters(millimeters: Int) -> F64 { F64(millimeters) / 1000.0 }
 
-pub fn road_width(far_lane: Lane) -> F64 { meters((far_lane + 1) * lane_width) }
+pub fn road_width(far_lane: Lane) -> F64 { to_meters((far_lane + 1) * lane_width) }
 
 // How large a thing looks at this distance, compared with its size at the ducks' path.
-pub fn scale_at(distance: F64) -> F64 { meters(viewpoint) / (meters(viewpoint) + distance) }
+pub fn scale_at(distance: F64) -> F64 { to_meters(viewpoint) / (to_meters(viewpoint) + distance) }
 
 fn spread(across: F64) -> F64 { 1683.0 + 22.0 * across }
 
@@ -28,7 +28,7 @@ pub fn project(distance: F64, across: F64, up: F64 = 0.0) -> Point {
 
 // The distance at which a line along the road passes `x` in the picture.
 pub fn distance_under(x: F64, across: F64) -> F64 {
-  meters(viewpoint) * (spread(across) / (x - vanishing_x) - 1.0)
+  to_meters(viewpoint) * (spread(across) / (x - vanishing_x) - 1.0)
 }
 
 // How far down the picture that line is there.

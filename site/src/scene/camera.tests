@@ -2,7 +2,7 @@ import ../rules/level { Level }
 import ../rules/sight { view_limit }
 
 fn x_of(distance: Int, lane: Lane) -> F64 {
-  project(meters(distance), meters(road.lane_middle(lane))).0
+  project(to_meters(distance), to_meters(road.lane_middle(lane))).0
 }
 
 test "the rules' lines of sight are the picture's" (level: Level, lane: Lane) {

@@ -5,7 +5,7 @@ import ../rules/play { Play }
 import ../rules/road { lane_width }
 import ../rules/traffic { gathering_time }
 import ./brush { between }
-import ./camera { Point, meters, project }
+import ./camera { Point, to_meters, project }
 import ./ducks { Pose }
 import ./landscape { pond_center }
 
@@ -53,6 +53,6 @@ fn crossing_pose(crossing: Crossing, duck: Duck, now: Int) -> Pose {
 
 // The ducklings weave from one side of the path to the other.
 fn on_path(duck: Duck, across: Int) -> Point {
-  weave = if duck == mother { 0.0 } else { 0.2 + 0.3 * (1.3 * meters(across)).sin() }
-  project(weave, meters(across))
+  weave = if duck == mother { 0.0 } else { 0.2 + 0.3 * (1.3 * to_meters(across)).sin() }
+  project(weave, to_meters(across))
 }

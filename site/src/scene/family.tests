@@ -29,7 +29,7 @@ test "a duck on the road is drawn on the path, as far across as the rules say" (
     play.advance(200)
     for duck in everyone.filter(one => play.place_of(one) == :on_road) {
       (x, y) = pose_of(play, duck).place
-      across = meters(play.across(duck))
+      across = to_meters(play.across(duck))
       expect distance_under(x, across).abs() < 1.2 and y.is_near(height_at(x, across), 0.01)
     }
   }

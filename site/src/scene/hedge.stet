@@ -3,7 +3,7 @@ import math { tau }
 import random { Rng }
 import ../rules/level { Level }
 import ./brush { Brush, between, mix }
-import ./camera { Point, height_at, meters, project, road_width }
+import ./camera { Point, height_at, to_meters, project, road_width }
 
 const tallest_vehicle = 3.1
 const foot = -1.8
@@ -22,8 +22,8 @@ pub fn paint_hedge(brush: Brush, level: Level) {
 
   // These are the corners of the widest vehicle, at each end of the stretch.
   outline = Outline {
-    left: project(meters(stretch.to), 0.4).0,
-    right: project(meters(stretch.from), 2.6).0,
+    left: project(to_meters(stretch.to), 0.4).0,
+    right: project(to_meters(stretch.from), 2.6).0,
     road_width: road_width(level.far_lane),
   }
 

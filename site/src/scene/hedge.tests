@@ -18,11 +18,11 @@ test "each road's hedge begins and ends where its rules say" {
     tab.click("{level.hour}, 0 stars")
     wait(250ms)
     for lane in 0..=level.far_lane {
-      (stretch, across) = (level.hedge().stretch(lane), meters(lane_middle(lane)))
+      (stretch, across) = (level.hedge().stretch(lane), to_meters(lane_middle(lane)))
 
       // Its leaves overhang by a little at each end.
       distances = [stretch.from - 2500, stretch.from, stretch.to, stretch.to + 4000]
-      leaves = distances.map(distance => is_leafy(tab, project(meters(distance), across)))
+      leaves = distances.map(distance => is_leafy(tab, project(to_meters(distance), across)))
       expect (level, lane, leaves) == (level, lane, [false, true, true, false])
     }
   }
@@ -34,8 +34,8 @@ fn hidden_points(level: Level, time: Int) -> List<(Point, Point)> {
   hidden =
     make_round(level, 1).traffic.filter(vehicle => level.hedge().time_hidden(vehicle).has(time))
   hidden.map(vehicle => {
-    (nose, across) = (meters(vehicle.distance_at(time)), meters(lane_middle(vehicle.lane)))
-    (project(nose + meters(vehicle.kind.length / 2), across, up: 1), project(nose, across - 1.2))
+    (nose, across) = (to_meters(vehicle.distance_at(time)), to_meters(lane_middle(vehicle.lane)))
+    (project(nose + to_meters(vehicle.kind.length / 2), across, up: 1), project(nose, across - 1.2))
   })
 }
 

@@ -3,7 +3,9 @@ import random { Rng }
 import ../rules/level { Level }
 import ../rules/road { Lane, lane_width, path_reach }
 import ./brush { Brush, Color, between, mix, white }
-import ./camera { Point, meters, patch, project, road_width, scale_at, scene_height, scene_width }
+import ./camera {
+  Point, to_meters, patch, project, road_width, scale_at, scene_height, scene_width,
+}
 import ./sky { paint_sky, sky_of }
 
 const curb_width = 0.5
@@ -26,7 +28,7 @@ pub fn pond_center(far_lane: Lane) -> Point { project(1.6, road_width(far_lane) 
 // How much of the picture's width, from the left, takes in the path as far as the far curb, with a
 // little to spare.
 pub fn share_with_path(far_lane: Lane) -> F64 {
-  (project(-meters(path_reach), road_width(far_lane) + curb_width).0 + 10.0) / scene_width
+  (project(-to_meters(path_reach), road_width(far_lane) + curb_width).0 + 10.0) / scene_width
 }
 
 fn paint_hills(brush: Brush, height: F64, color: Color, edit rng: Rng) {
@@ -89,13 +91,13 @@ fn paint_meadow(brush: Brush, edit rng: Rng) {
 }
 
 fn paint_road(brush: Brush, far_lane: Lane) {
-  (width, reach) = (road_width(far_lane), meters(path_reach))
+  (width, reach) = (road_width(far_lane), to_meters(path_reach))
   brush.polygon(patch(-reach, reach, -12, width + 4.0), 0xdcc78f)
   brush.polygon(patch(-30, 130, -curb_width, width + curb_width), 0xd9d2bb)
   brush.polygon(patch(-30, 130, 0, width), 0x666b76)
   brush.faded(0.16).polygon(patch(-reach, reach, 0, width), 0xfff3cf)
   for lane in 1..=far_lane {
-    across = meters(lane * lane_width)
+    across = to_meters(lane * lane_width)
     for dash in -28..130 by 6 {
       brush.polygon(patch(F64(dash), F64(dash) + 2.2, across - 0.08, across + 0.08), 0xece8d8)
     }

@@ -3,7 +3,7 @@ import ../rules/brood { duckling_count, mother }
 import ../rules/play { Play }
 import ../rules/road { lane_middle }
 import ./bubble { Bubble }
-import ./camera { meters, project }
+import ./camera { to_meters, project }
 import ./family { pose_of }
 import ./roadway { Sighting }
 
@@ -32,7 +32,7 @@ pub fn remarks_in(play: Play, sightings: [Sighting]) -> List<Bubble> {
 }
 
 fn screech(seen: Sighting) -> Bubble {
-  (nose, across) = (meters(seen.distance), meters(lane_middle(seen.vehicle.lane)))
+  (nose, across) = (to_meters(seen.distance), to_meters(lane_middle(seen.vehicle.lane)))
 
   // Once a vehicle is past the path, the ducks are seen over its roof, so this goes by its nose.
   (back, up) = if nose < 0.0 { (-0.5, 1.0) } else { (3.5, 3.0) }

@@ -5,7 +5,7 @@ import ../rules/play { Play }
 import ../rules/road { lane_middle }
 import ../rules/vehicle { Kind, Paint, Vehicle }
 import ./brush { Brush, ink, white }
-import ./camera { meters, patch, project }
+import ./camera { to_meters, patch, project }
 import ./vehicles { paint_vehicle }
 
 const parade_time = 21_000
@@ -56,13 +56,13 @@ fn parade(clock: Int) -> List<Sighting> {
 
 pub fn paint_sighting(brush: Brush, seen: Sighting, lamps: F64) {
   skid = seen.skid else return paint_vehicle(brush, seen.vehicle, seen.distance, lamps: lamps)
-  (nose, age) = (meters(seen.distance), skid.seconds_ago)
+  (nose, age) = (to_meters(seen.distance), skid.seconds_ago)
   (middle, half_width) =
-    (meters(lane_middle(seen.vehicle.lane)), meters(seen.vehicle.kind.width) / 2.0)
-  length = meters(seen.vehicle.kind.length)
+    (to_meters(lane_middle(seen.vehicle.lane)), to_meters(seen.vehicle.kind.width) / 2.0)
+  length = to_meters(seen.vehicle.kind.length)
   for across in [middle - half_width, middle + half_width - 0.25] {
     brush.faded(0.6)
-      .polygon(patch(nose + 1.0, meters(skid.from) + length, across, across + 0.25), ink)
+      .polygon(patch(nose + 1.0, to_meters(skid.from) + length, across, across + 0.25), ink)
   }
 
   // The nose dives, and then bounces back.

@@ -6,10 +6,10 @@ import ./camera { Point, height_at }
 
 // Whether a point in the picture is behind a box as long and as wide as the vehicle, and 3 m high.
 fn covers(vehicle: Vehicle, time: Int, point: Point) -> Bool {
-  (nose, middle) = (meters(vehicle.distance_at(time)), meters(lane_middle(vehicle.lane)))
+  (nose, middle) = (to_meters(vehicle.distance_at(time)), to_meters(lane_middle(vehicle.lane)))
   if nose < 0.0 { return false }
   (left, right) =
-    (project(nose + meters(vehicle.kind.length), middle).0, project(nose, middle + 1.0).0)
+    (project(nose + to_meters(vehicle.kind.length), middle).0, project(nose, middle + 1.0).0)
   left < point.0 < right and point.1 > height_at(point.0, middle + 1.0, up: 3)
 }
 
@@ -19,7 +19,8 @@ test "no small vehicle gets to the hedge unseen behind a large one" (level: Leve
     nearer = traffic.filter(other => other.kind.build == :large and other.lane < vehicle.lane)
     var seen_for = 0
     for time in -4500..level.hedge().time_hidden(vehicle).from by 100 {
-      nose = project(meters(vehicle.distance_at(time)), meters(lane_middle(vehicle.lane)), up: 0.8)
+      nose =
+        project(to_meters(vehicle.distance_at(time)), to_meters(lane_middle(vehicle.lane)), up: 0.8)
       if nose.0 > 0.0 and not nearer.any(other => covers(other, time, nose)) { seen_for += 100 }
     }
 

@@ -7,7 +7,7 @@ import ../rules/road { lane_middle }
 import ../rules/sight { view_limit }
 import ../rules/traffic { make_round }
 import ../rules/vehicle { Kind, Paint, Vehicle }
-import ./camera { Point, meters, project }
+import ./camera { Point, to_meters, project }
 
 with test_tabs
 
@@ -41,7 +41,7 @@ table roof_of(kind: Kind) -> Point {
 
 fn roof_at(vehicle: Vehicle, time: Int) -> Point {
   (back, up) = roof_of(vehicle.kind)
-  project(meters(vehicle.distance_at(time)) + back, meters(lane_middle(vehicle.lane)), up: up)
+  project(to_meters(vehicle.distance_at(time)) + back, to_meters(lane_middle(vehicle.lane)), up: up)
 }
 
 fn shows(tab: BrowserTab, vehicle: Vehicle, time: Int) -> Bool {

@@ -3,7 +3,7 @@ import ../rules/road { lane_middle }
 import ../rules/vehicle { Paint, Vehicle }
 import ./body { Body, box, ring }
 import ./brush { Brush, Color, ink }
-import ./camera { meters, patch }
+import ./camera { to_meters, patch }
 
 const glass = 0x2f4a63
 const cream = 0xf7f0de
@@ -26,8 +26,8 @@ pub fn paint_vehicle(
   lamps: F64 = 0.0,
   dip: F64 = 0.0,
 ) {
-  (nose, across) = (meters(distance), meters(lane_middle(vehicle.lane)))
-  (length, half_width) = (meters(vehicle.kind.length), meters(vehicle.kind.width) / 2.0)
+  (nose, across) = (to_meters(distance), to_meters(lane_middle(vehicle.lane)))
+  (length, half_width) = (to_meters(vehicle.kind.length), to_meters(vehicle.kind.width) / 2.0)
   body = Body { brush, nose, across, half_width, dip: dip / length }
   shadow = patch(nose - 0.2, nose + length + 0.2, across - half_width - 0.25, across + half_width)
   brush.faded(0.3).polygon(shadow, ink)

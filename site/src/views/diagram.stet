@@ -4,8 +4,9 @@ import ../rules/road { Lane }
 import ../rules/round { time_limit }
 import ../rules/span { Span }
 import ../rules/vehicle { Vehicle }
+import ./axis { percent_along }
 import ./replay { Scrubber, watch_call }
-import ./ribbons { braked_ribbon, distances, percent_along, steady_ribbon, times, x_of, y_of }
+import ./ribbons { braked_ribbon, distances, steady_ribbon, times, x_of, y_of }
 import ./units { seconds }
 
 pub view Diagram(play: Play) {

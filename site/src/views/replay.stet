@@ -1,7 +1,8 @@
 // The controls for looking back over a finished round.
 import ../game
 import ../rules/play { Play }
-import ./ribbons { percent_along, times }
+import ./axis { percent_along }
+import ./ribbons { times }
 import ./units { seconds }
 
 pub fn watch_call(time: Int) {

@@ -1,4 +1,4 @@
-.verdict { display: grid; gap: inherit; scroll-margin-block: 1.4rem 0.5rem; }
+.headline { display: grid; gap: inherit; scroll-margin-block: 1.4rem 0.5rem; }
 
 .stars { display: grid; grid-template-columns: repeat(3, 1fr); gap: 0.5rem; }
 

@@ -5,8 +5,8 @@ import ../rules/outcome { Outcome, outcome_of }
 import ../rules/play { Play }
 import ../rules/stars { Star, stars_for }
 import ../rules/vehicle { Vehicle }
-import ./eye_chart { Conclusion }
 import ./replay { watch_call }
+import ./roads_chart { Conclusion }
 import ./units { meters, seconds }
 
 // For this long after time runs out, a press is taken for a call that came too late.
@@ -25,7 +25,7 @@ pub view Report(play: Play) {
 
   <section class="note report">
     // The main button takes the focus, which can scroll a small screen past these.
-    <div id="verdict" class="verdict" on.mount={Window.scroll_into_view("verdict")}>
+    <div id="headline" class="headline" on.mount={Window.scroll_into_view("headline")}>
       <h2>{headline(@outcome, is_last: @level.next() is none)}</h2>
       <p role="status">{explain(@outcome)}</p>
     </div>

@@ -11,10 +11,6 @@ pub fn x_of(time: Int) -> F64 { F64(time) / 1000.0 }
 
 pub fn y_of(distance: Int) -> F64 { F64(-distance) / 1000.0 }
 
-pub fn percent_along(axis: Span, point: Int) -> F64 {
-  100.0 * F64(point - axis.from) / F64(axis.length())
-}
-
 // The band that a vehicle sweeps out from its nose to its tail, if it doesn't brake.
 pub fn steady_ribbon(vehicle: Vehicle) -> Text {
   moments = [vehicle.time_at(distances.to), vehicle.time_at(distances.from - vehicle.kind.length)]

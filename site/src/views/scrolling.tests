@@ -13,7 +13,7 @@ fn open_on(screen: Screen) -> BrowserTab {
   tab
 }
 
-fn shows_verdict(tab: BrowserTab, screen: Screen) -> Bool {
+fn shows_headline(tab: BrowserTab, screen: Screen) -> Bool {
   [".report h2", ".report [role=status]"].all(part => screen.shows(tab.bounding_box(css(part))))
 }
 
@@ -35,7 +35,7 @@ test "on a phone, a report opens at its headline, and Space or Enter presses its
   finish(tab)
   expect text_of(tab, ".report h2, .report [role=status]")
     .starts_with("Screech! Quack! | The pink van had to brake.")
-  expect shows_verdict(tab, screen)
+  expect shows_headline(tab, screen)
   tab.press(key)
   expect tab.is_visible("Watch the road…")
 }
@@ -98,7 +98,7 @@ test "however the page was scrolled, a report and the card after it open with al
   tab.press("space")
   tab.scroll_by(css("h1"), 0, 500)
   finish(tab)
-  expect shows_verdict(tab, screen) and tab.is_focused("Next road")
+  expect shows_headline(tab, screen) and tab.is_focused("Next road")
   tab.scroll_by(css(".report h2"), 0, 5000)
   wait(500ms)
   level = leave_report(tab, way)
@@ -126,7 +126,7 @@ test "the longest report, and the one when time runs out, open at their headline
   tab.press("space")
   while tab.is_visible("No idea") { place(tab, 20_000) }
   finish(tab)
-  expect shows_verdict(tab, screen) and tab.is_focused("Try again")
+  expect shows_headline(tab, screen) and tab.is_focused("Try again")
 }
 
 test "the eye test's result opens at its first answer" {
@@ -207,7 +207,7 @@ test "on a phone, a right click makes no call, and the report's answer leads to 
   tab.press("space")
   finish(tab)
   expect text_of(tab, ".call") == "Your call, 3.5 s"
-  heading = css(".eye-chart h2")
+  heading = css(".roads-chart h2")
   expect not screen.shows(tab.bounding_box(heading))
   tab.click(css(".report button", text: "It's too soon to say."))
   expect screen.shows(tab.bounding_box(heading))

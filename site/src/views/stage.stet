@@ -1,75 +1,51 @@
-// The canvas, and the loop that moves the game on and paints it.
-import browser
+// The picture, and the card that goes with it.
 import ../game
-import ../rules/road { lane_middle }
-import ../rules/road_clock { RoadClock }
-import ../scene/camera { distance_under, meters, scene_width }
-import ../scene/landscape { share_with_path }
-import ../scene/scene { Scenery, paint_scene }
+import ../slow
+import ./eye_test_prompt { EyeTestWelcome, LookQuestion, LookUnderWay }
+import ./picture { Picture }
+import ./prompt { Lookout, RoadQuestion, UnderWay, Welcome }
+import ./replay { Caption, Winder }
+import ./report { Report }
+import ./roll_call { RollCall }
 
-// A hidden tab gets no frames. A longer gap counts as this much, so the round waits for the player.
-const longest_frame = 250
-
-// Whether the browser has restored a canvas, blank, since the scenery was painted.
-var is_wiped = false
-
-pub view Picture() {
-  var is_dragging = false
-
-  fn press(event: PointerEvent) {
-    if event.button != 0 { return }
-    @is_dragging = game.query is not none
-    if @is_dragging { drag_marker(event) } else { game.call() }
-  }
-
-  <canvas
-    id="picture"
-    class.guessing={game.query is not none}
-    style.--share-with-path={share_with_path(game.level.far_lane)}
-    role="img"
-    aria-label="A mother duck and six ducklings, by a road that passes behind a hedge"
-    on.pointerdown={press(event)}
-    on.pointermove={if @is_dragging { drag_marker(event) }}
-    on.pointerup={@is_dragging = false}
-    on.pointercancel={@is_dragging = false}
-    // This leaves the focus where it is, so that the keys go on working.
-    on.mousedown={event.prevent_default()}
-    on.mount={await animate(element)}
-  ></canvas>
-}
-
-fn drag_marker(event: PointerEvent) {
-  query = game.query else return
-  x = (event.x / event.width).clamp(0, 1) * scene_width
-  held = distance_under(x, meters(lane_middle(query.vehicle.lane)))
-  game.move_marker((held * 1000.0).to_int_clamped() - query.grip)
-}
-
-fn animate(canvas: HTMLCanvasElement) {
-  var scenery = Scenery(game.level, pixels_across(canvas))
-  for surface in [canvas, scenery.landscape, scenery.hedge] {
-    surface.on_contextrestored(_ => @is_wiped = true)
-  }
-
-  var last_frame = await next_frame()
-  var clock = RoadClock()
-  loop {
-    if @is_wiped or (scenery.level, scenery.pixels) != (game.level, pixels_across(canvas)) {
-      @is_wiped = false
-      scenery.repaint(game.level, pixels_across(canvas))
+pub view Stage() {
+  <div
+    class="stage"
+    class.crossing={game.card is :under_way}
+    class.over={game.card is :report(_)}
+    class.slowed={game.is_slowed}
+    class.testing={game.chosen_road is none}
+  >
+    <div class="frame">
+      <WaitingChange/>
+      <Picture/>
+      if game.card is :report(play) {
+        <Caption play={play}/>
+        <Winder/>
+      }
+      <RollCall/>
+    </div>
+    match game.card {
+      :welcome => <Welcome key={game.level}/>
+      :lookout => <Lookout/>
+      :question(query) => <RoadQuestion query={query}/>
+      :under_way => <UnderWay/>
+      :report(play) => <Report play={play}/>
+      :eye_test_welcome => <EyeTestWelcome/>
+      :look(index) => <LookUnderWay index={index}/>
+      :look_question(index, query) => <LookQuestion index={index} query={query}/>
+      // The result is shown in place of the whole stage.
+      :eye_test_result(_) => {}
     }
-
-    traffic = game.traffic(clock.now())
-    paint_scene(canvas, scenery, game.shown, traffic, game.query, game.marker, clock.now())
-    frame = await next_frame()
-    real = (frame - last_frame).clamp(0, longest_frame)
-    last_frame = frame
-    game.advance(clock.tick(real, game.is_slowed))
-  }
+  </div>
 }
 
-fn next_frame() -> Int { (await Window.next_frame()).round().to_int_clamped() }
+view WaitingChange() {
+  live pace = if slow.is_on { "Slow" } else { "Full pace" }
 
-fn pixels_across(canvas: HTMLCanvasElement) -> Int {
-  (F64(canvas.client_width) * window.device_pixel_ratio).to_int_clamped(low: 300, high: 2640)
+  <div class="sky-note" role="status">
+    if game.is_change_waiting {
+      <p class="waiting-change">"{@pace} is waiting for this round to end"</p>
+    }
+  </div>
 }

@@ -1,4 +1,4 @@
-// The player's recent guesses, charted by how long each vehicle had been hidden.
+// The player's recent guesses on the roads, charted by how long each vehicle had been hidden.
 import ../game
 import ../journal
 import ../rules/bias {
@@ -6,7 +6,7 @@ import ../rules/bias {
 }
 import ../rules/span { Span }
 import ../rules/vehicle { Build }
-import ./ribbons { percent_along }
+import ./axis { percent_along }
 import ./units { meters }
 
 const times = Span { from: 0, to: 8000 }
@@ -28,15 +28,15 @@ pub const caveat = "It's only an early sign."
 pub view Conclusion() {
   <p class="conclusion muted">
     "{question} "
-    <button class="link" on.click={Window.scroll_into_view("eye-chart")}>
+    <button class="link" on.click={Window.scroll_into_view("roads-chart")}>
       {answer(@conclusion)}
     </button>
     if @is_early { " {caveat}" }
   </p>
 }
 
-pub view EyeChart() {
-  <section class="note eye-chart" id="eye-chart">
+pub view RoadsChart() {
+  <section class="note roads-chart" id="roads-chart">
     <div class="words">
       <h2>{question}</h2>
       <p class="answer">

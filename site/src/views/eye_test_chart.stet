@@ -3,8 +3,8 @@ import ../rules/look { Pace }
 import ../rules/pairs { Placing, mean }
 import ../rules/span { Span }
 import ../rules/vehicle { Build }
-import ./eye_chart { describe_average }
-import ./ribbons { percent_along }
+import ./axis { percent_along }
+import ./roads_chart { describe_average }
 
 const truths = Span { from: 10_000, to: 32_000 }
 const guesses = Span { from: 4000, to: 41_000 }
@@ -21,8 +21,8 @@ fn Group.among(self, placings: [Placing]) -> List<Placing> {
   placings.filter(placing => placing.look.kind.build == @build and placing.look.pace == @pace)
 }
 
-pub view TruthChart(placings: [Placing]) {
-  <div class="truth-chart">
+pub view EyeTestChart(placings: [Placing]) {
+  <div class="eye-test-chart">
     <div class="field" role="img" aria-label="Each guess, against the vehicle's true distance">
       <svg class="diagonal" viewBox="0 0 100 100" preserveAspectRatio="none">
         <line

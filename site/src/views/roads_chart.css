@@ -1,4 +1,4 @@
-section.eye-chart { flex-flow: row wrap; gap: 1rem 2rem; }
+section.roads-chart { flex-flow: row wrap; gap: 1rem 2rem; }
 .words { display: grid; flex: 1 1 19rem; align-content: start; gap: 0.6rem; }
 .answer { font-size: 1.05rem; }
 

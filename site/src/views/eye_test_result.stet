@@ -1,15 +1,15 @@
 // What came of the eye test.
 import ../game
 import ../rules/pairs { Factor, Lean, Placing, Verdict, average_miss, verdict }
-import ./eye_chart { caveat }
+import ./eye_test_chart { EyeTestChart }
 import ./prompt { scroll_to_top }
-import ./truth_chart { TruthChart }
+import ./roads_chart { caveat }
 import ./units { meters }
 
-pub view EyeResult(placings: [Placing], last_miss: Int?) {
+pub view EyeTestResult(placings: [Placing], last_miss: Int?) {
   // This takes the focus, and not the button, which one Enter too many would press.
   <section
-    class="note eye-result"
+    class="note eye-test-result"
     aria-label="Your eye test"
     tabindex="-1"
     autofocus
@@ -24,7 +24,7 @@ pub view EyeResult(placings: [Placing], last_miss: Int?) {
         "counts if you answered both."
       </p>
     </div>
-    <TruthChart placings={placings}/>
+    <EyeTestChart placings={placings}/>
     if average_miss(placings) is some(miss) {
       <p class="miss">
         "Your average miss was {meters(miss)}."

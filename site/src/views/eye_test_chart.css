@@ -1,4 +1,4 @@
-.truth-chart { display: grid; gap: 0.5rem; }
+.eye-test-chart { display: grid; gap: 0.5rem; }
 p { font-size: 0.85rem; }
 
 .field {

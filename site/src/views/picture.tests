@@ -3,7 +3,7 @@ import ../playing { color_at, finish, open_game, open_road, skip_questions, watc
 import ../rules/guess { vehicles_to_place }
 import ../rules/level { Level }
 import ../rules/traffic { make_round }
-import ../scene/camera { Point, height_at, meters, project, road_width, scene_height }
+import ../scene/camera { Point, height_at, to_meters, project, road_width, scene_height }
 import ../scene/landscape { pond_center }
 import ../testing { looks, place, remember_looks, wait_for_question }
 import ./screens {
@@ -172,7 +172,7 @@ test "an upright phone crops all that it can, and then follows the ducks to the 
 // The approach, the waiting brood, and the hedge from its top to its foot.
 fn question_landmarks(level: Level, time: Size) -> List<Point> {
   var points = landmarks(level, time)
-  for distance in [6.5, 15.0, 20.0, 25.0, 30.0, 40.0, meters(level.hedge_reach)] {
+  for distance in [6.5, 15.0, 20.0, 25.0, 30.0, 40.0, to_meters(level.hedge_reach)] {
     x = project(distance, 1.5).0
     top = height_at(x, road_width(level.far_lane), up: 3.1)
     points.extend([(x, top), (x, height_at(x, -1.8))])
