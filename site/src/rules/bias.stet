@@ -1,17 +1,9 @@
 // Whether the player's guesses put small, fast vehicles consistently too far away.
 import json { Json }
 import ./guess { Guess }
+import ./lean { Tally, is_early }
 import ./sight { Hedge }
 import ./vehicle { Build }
-
-// A pattern takes at least this many guesses about each build.
-pub const enough_guesses = 5
-
-// It's only an early sign until there are this many about each.
-pub const firm_guesses = 12
-
-// An error no larger than this is a fair hit, and leans neither way.
-const slack = 1000
 
 type Measure = Int where -100_000 <= it <= 100_000
 
@@ -30,25 +22,14 @@ pub fn judge(guess: Guess, hedge: Hedge) -> Judgment {
   }
 }
 
-pub data Tally { count: Int, farther: Int, nearer: Int, mean_error: Int? }
-
 pub fn tally(judgments: [Judgment], build: Build) -> Tally {
   claim result.count == judgments.count(one => one.build == build)
   claim result.farther == judgments.count(one => one.build == build and one.error > 1000)
   claim result.nearer == judgments.count(one => one.build == build and one.error < -1000)
 
-  errors =
-    judgments.filter(judgment => judgment.build == build).map(judgment => Int(judgment.error))
-  Tally {
-    count: errors.size,
-    farther: errors.count(error => error > slack),
-    nearer: errors.count(error => error < -slack),
-    mean_error: if errors.is_empty() { none } else { errors.sum() / errors.size },
-  }
+  own = judgments.filter(judgment => judgment.build == build)
+  Tally(own.map(judgment => Int(judgment.error)))
 }
-
-// "Consistently" means three times in four.
-fn Tally.is_consistent(self, times: Int) -> Bool { 4 * times >= 3 * @count }
 
 pub type Finding = too_few | small_farther | all_farther | small_nearer | no_pattern
 
@@ -66,10 +47,13 @@ pub fn finding(judgments: [Judgment]) -> Finding {
   claim if result == :all_farther { 2 * large.farther >= large.count }
 
   (of_small, of_large) = (tally(judgments, :small), tally(judgments, :large))
-  if min(of_small.count, of_large.count) < enough_guesses { return :too_few }
-  if of_small.is_consistent(of_small.nearer) { return :small_nearer }
-  if not of_small.is_consistent(of_small.farther) { return :no_pattern }
-  if of_large.farther > of_large.count / 2 { :all_farther } else { :small_farther }
+  if of_large.lean() == :too_few { return :too_few }
+  match of_small.lean() {
+    :too_few => :too_few
+    :farther => if of_large.farther > of_large.count / 2 { :all_farther } else { :small_farther }
+    :nearer => :small_nearer
+    :no_pattern => :no_pattern
+  }
 }
 
 // Whether the finding has to be given as only an early sign.
@@ -81,6 +65,5 @@ pub fn is_early_sign(judgments: [Judgment]) -> Bool {
   // No finding is given as firm on fewer than twelve guesses of either sort.
   claim if finding(judgments) != :too_few and not result { small >= 12 and large >= 12 }
 
-  fewest = min(tally(judgments, :small).count, tally(judgments, :large).count)
-  enough_guesses <= fewest < firm_guesses
+  is_early(min(tally(judgments, :small).count, tally(judgments, :large).count))
 }

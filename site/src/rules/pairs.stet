@@ -1,12 +1,7 @@
 // What an eye test's guesses say. Each is compared with a partner at the same true distance, so a
 // habit that has nothing to do with size or speed cancels out.
+import ./lean { Lean, Tally, is_early, mean }
 import ./look { Look }
-
-const enough_pairs = 5
-const firm_pairs = 12
-
-// A difference no larger than this leans neither way.
-const slack = 1000
 
 // A look that was answered. `guess` is where the player put the vehicle's nose.
 pub data Placing { look: Look, guess: Int }
@@ -33,8 +28,6 @@ pub fn differences(placings: [Placing], factor: Factor) -> List<Int> {
   )
 }
 
-pub type Lean = too_few | farther | nearer | no_pattern
-
 pub data Verdict { lean: Lean, is_early: Bool, pairs: Int, farther: Int, mean_difference: Int? }
 
 pub fn verdict(placings: [Placing], factor: Factor) -> Verdict {
@@ -46,20 +39,14 @@ pub fn verdict(placings: [Placing], factor: Factor) -> Verdict {
       and (result.lean == :nearer) == (4 * gaps.count(gap => gap < -1000) >= 3 * gaps.size)
   }
 
-  found = differences(placings, factor)
-  (pairs, farther) = (found.size, found.count(difference => difference > slack))
-  lean: Lean = if pairs < enough_pairs {
-    :too_few
-  } else if 4 * farther >= 3 * pairs {
-    :farther
-  } else if 4 * found.count(difference => difference < -slack) >= 3 * pairs {
-    :nearer
-  } else {
-    :no_pattern
+  found = Tally(differences(placings, factor))
+  Verdict {
+    lean: found.lean(),
+    is_early: is_early(found.count),
+    pairs: found.count,
+    farther: found.farther,
+    mean_difference: found.mean,
   }
-
-  is_early = enough_pairs <= pairs < firm_pairs
-  Verdict { lean, is_early, pairs, farther, mean_difference: mean(found) }
 }
 
 // Whoever puts every vehicle in one place, or makes the same error on each, is told neither yes nor
@@ -69,10 +56,6 @@ pub proof fn no_bias_is_invented(placings: [Placing], factor: Factor, amount: In
     or every one in placings { one.guess == one.look.distance + amount }
 
   claim verdict(placings, factor).lean is :too_few | :no_pattern
-}
-
-pub fn mean(values: [Int]) -> Int? {
-  if values.is_empty() { none } else { values.sum() / values.size }
 }
 
 // Too near counts as much as too far.

@@ -1,10 +1,11 @@
 // An eye test's guesses, charted against the truth.
+import ../rules/lean { mean }
 import ../rules/look { Pace }
-import ../rules/pairs { Placing, mean }
+import ../rules/pairs { Placing }
 import ../rules/span { Span }
 import ../rules/vehicle { Build }
 import ./axis { percent_along }
-import ./roads_chart { describe_average }
+import ./lean_words { describe_average }
 
 const truths = Span { from: 10_000, to: 32_000 }
 const guesses = Span { from: 4000, to: 41_000 }

@@ -1,9 +1,9 @@
 // What came of the eye test.
 import ../game
-import ../rules/pairs { Factor, Lean, Placing, Verdict, average_miss, verdict }
+import ../rules/pairs { Factor, Placing, Verdict, average_miss, verdict }
 import ./eye_test_chart { EyeTestChart }
+import ./lean_words { answer_for, beyond_slack, caveat, is_negligible }
 import ./prompt { scroll_to_top }
-import ./roads_chart { caveat }
 import ./units { meters }
 
 pub view EyeTestResult(placings: [Placing], last_miss: Int?) {
@@ -40,18 +40,11 @@ table subject(factor: Factor) -> Str {
   :speed => "fast"
 }
 
-table answer(lean: Lean) -> Str {
-  :too_few    => "It's too soon to say."
-  :farther    => "Yes."
-  :nearer     => "No, they seem nearer."
-  :no_pattern => "Not consistently."
-}
-
 view Answer(factor: Factor, found: Verdict) {
   <div data-factor={factor.name}>
     <h2>"Do {subject(factor)} vehicles seem farther away to you?"</h2>
     <p class="answer">
-      <strong>{answer(found.lean)}</strong>
+      <strong>{answer_for(found.lean)}</strong>
       if found.is_early { " {caveat}" }
     </p>
     <p>{evidence(factor, found)}</p>
@@ -60,12 +53,12 @@ view Answer(factor: Factor, found: Verdict) {
 
 fn evidence(factor: Factor, found: Verdict) -> Text {
   mean = found.mean_difference else return "There are no pairs to compare."
-  average = if mean.abs() < 50 {
+  average = if is_negligible(mean) {
     "there was no difference"
   } else {
     "you put it {meters(mean.abs())} {if mean > 0 { "farther" } else { "nearer" }}"
   }
 
-  "You put the {subject(factor)} one over 1 m farther away in {found.farther} of "
+  "You put the {subject(factor)} one {beyond_slack} farther away in {found.farther} of "
     + "{found.pairs.with_noun("pair", "pairs")}. On average, {average}."
 }

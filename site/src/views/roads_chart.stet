@@ -1,13 +1,12 @@
 // The player's recent guesses on the roads, charted by how long each vehicle had been hidden.
 import ../game
 import ../journal
-import ../rules/bias {
-  Finding, Judgment, Tally, enough_guesses, finding, firm_guesses, is_early_sign, tally,
-}
+import ../rules/bias { Finding, Judgment, finding, is_early_sign, tally }
+import ../rules/lean { Tally, enough_for_answer, enough_to_be_firm }
 import ../rules/span { Span }
 import ../rules/vehicle { Build }
 import ./axis { percent_along }
-import ./units { meters }
+import ./lean_words { answer_for, beyond_slack, caveat, describe_average }
 
 const times = Span { from: 0, to: 8000 }
 
@@ -15,15 +14,14 @@ live conclusion = finding(journal.judgments)
 live is_early = is_early_sign(journal.judgments)
 
 table answer(found: Finding) -> Str {
-  :too_few       => "It's too soon to say."
+  :too_few       => answer_for(:too_few)
   :small_farther => "Yes, and the large, slow ones don't."
   :all_farther   => "Yes, but so do most of the large, slow ones."
-  :small_nearer  => "No, they seem nearer."
-  :no_pattern    => "Not consistently."
+  :small_nearer  => answer_for(:nearer)
+  :no_pattern    => answer_for(:no_pattern)
 }
 
 const question = "Do small, fast vehicles seem farther away to you?"
-pub const caveat = "It's only an early sign."
 
 pub view Conclusion() {
   <p class="conclusion muted">
@@ -41,9 +39,9 @@ pub view RoadsChart() {
       <h2>{question}</h2>
       <p class="answer">
         <strong>{answer(@conclusion)}</strong>
-        if @conclusion == :too_few { " It takes {enough_guesses} guesses of each sort." }
+        if @conclusion == :too_few { " It takes {enough_for_answer} guesses of each sort." }
         if @is_early {
-          " {caveat} A firm answer takes {firm_guesses} guesses of each sort."
+          " {caveat} A firm answer takes {enough_to_be_firm} guesses of each sort."
         }
       </p>
       <dl>
@@ -63,13 +61,8 @@ pub view RoadsChart() {
 }
 
 fn describe(guesses: Tally) -> Text {
-  mean = guesses.mean_error else return "No guesses yet."
-  "{guesses.farther} of {guesses.count} put over 1 m too far away. {describe_average(mean)}"
-}
-
-pub fn describe_average(error: Int) -> Text {
-  if error.abs() < 50 { return "On average, spot on." }
-  "On average, {meters(error.abs())} too {if error > 0 { "far" } else { "near" }}."
+  mean = guesses.mean else return "No guesses yet."
+  "{guesses.farther} of {guesses.count} put {beyond_slack} too far away. {describe_average(mean)}"
 }
 
 view Scatter(judgments: [Judgment]) {
@@ -93,7 +86,7 @@ view Scatter(judgments: [Judgment]) {
       </span>
     }
     for build in Build.all {
-      mean = tally(judgments, build).mean_error else continue
+      mean = tally(judgments, build).mean else continue
       <span
         class="mean"
         data-build={build.name}
