@@ -1,6 +1,5 @@
 // Ducklings and the Hedge: a game of judging when hidden traffic will arrive.
 import icons { Icon }
-import router
 import widgets/dialog
 import widgets/shortcuts { Command }
 import ./eye_test
@@ -57,12 +56,6 @@ action start_afresh() {
   }
 }
 
-// A reload would put the welcome card where the report had been scrolled to. Going to the page's
-// own address stops that, and adds nothing to the history.
-task open_at_top {
-  if safe_href(router.url) is some(here) { router.push(here) }
-}
-
 view Page() {
   var listener = shortcuts.Listener()
 
@@ -80,9 +73,8 @@ view Page() {
         class="ghost slow"
         aria-pressed={slow.is_on}
         aria-keyshortcuts="S"
+        data-takes-no-focus
         on.click={slow.toggle()}
-        // This and Sound leave the focus where it is, or the next Space would press them again.
-        on.mousedown={event.prevent_default()}
       >
         <Icon name={if slow.is_on { icons.square_check_big } else { icons.square }}/>
         "Slow"
@@ -91,8 +83,8 @@ view Page() {
         class="ghost icon"
         aria-label="Sound"
         aria-pressed={sound.is_on}
+        data-takes-no-focus
         on.click={sound.toggle()}
-        on.mousedown={event.prevent_default()}
       >
         <Icon name={if sound.is_on { icons.volume_2 } else { icons.volume_x }}/>
       </button>

@@ -3,14 +3,14 @@ import ../eye_test
 import ../game
 import ../rules/guess { Query }
 import ../rules/look { look_count }
-import ./prompt { scroll_to_top }
+import ../scroll
 import ./question { Question }
 
 pub view EyeTestWelcome() {
   // It's none unless a test has been begun.
   live answered = eye_test.latest?.answers.size
 
-  <section class="note prompt" on.mount={scroll_to_top()}>
+  <section class="note prompt" on.mount={scroll.to_top()}>
     <h2>"Size or speed?"</h2>
     <p>
       "Watch {look_count} vehicles go behind the hedge. When time freezes, show where each one's "

@@ -1,9 +1,9 @@
 // What came of the eye test.
 import ../game
 import ../rules/pairs { Factor, Placing, Verdict, average_miss, verdict }
+import ../scroll
 import ./eye_test_chart { EyeTestChart }
 import ./lean_words { answer_for, beyond_slack, caveat, is_negligible }
-import ./prompt { scroll_to_top }
 import ./units { meters }
 
 pub view EyeTestResult(placings: [Placing], last_miss: Int?) {
@@ -13,7 +13,7 @@ pub view EyeTestResult(placings: [Placing], last_miss: Int?) {
     aria-label="Your eye test"
     tabindex="-1"
     autofocus
-    on.mount={scroll_to_top()}
+    on.mount={scroll.to_top()}
   >
     <div class="answers">
       for factor in Factor.all {

@@ -28,12 +28,11 @@ pub view Picture() {
     style.--share-with-path={share_with_path(game.level.far_lane)}
     role="img"
     aria-label="A mother duck and six ducklings, by a road that passes behind a hedge"
+    data-takes-no-focus
     on.pointerdown={press(event)}
     on.pointermove={if @is_dragging { drag_marker(event) }}
     on.pointerup={@is_dragging = false}
     on.pointercancel={@is_dragging = false}
-    // This leaves the focus where it is, so that the keys go on working.
-    on.mousedown={event.prevent_default()}
     on.mount={await animate(element)}
   ></canvas>
 }

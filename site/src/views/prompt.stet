@@ -1,14 +1,12 @@
 // The cards that say what to do next on a road.
 import ../game
 import ../rules/guess { Query }
+import ../scroll
 import ./question { Question }
 import ./units { seconds }
 
-// After a report has been scrolled through, a short screen would still hide Slow and Sound.
-pub fn scroll_to_top() { Window.scroll("html", 0, 0) }
-
 pub view Welcome() {
-  <section class="note prompt" on.mount={scroll_to_top()}>
+  <section class="note prompt" on.mount={scroll.to_top()}>
     <h2>{game.level.title} <small>" {game.level.far_lane + 1} lanes"</small></h2>
     <p>
       "Watch the traffic until the hedge hides it, and pick a gap for the whole brood. They need "
@@ -22,7 +20,7 @@ pub view Welcome() {
 pub view Lookout() {
   live can_call = game.shown.can_call()
 
-  <section class="note prompt" on.mount={scroll_to_top()}>
+  <section class="note prompt" on.mount={scroll.to_top()}>
     <h2>
       if @can_call { "Pick your moment" } else { "Watch the road…" }
     </h2>

@@ -2,12 +2,10 @@
 import icons { Icon }
 import ../game
 import ../rules/level { Level }
-import ./prompt { scroll_to_top }
+import ../scroll
 
 pub view Roads() {
-  // A card that's already showing isn't mounted again, so it wouldn't scroll or take the focus
-  // back.
-  <nav aria-label="Roads" on.click={scroll_to_top()} on.mousedown={event.prevent_default()}>
+  <nav aria-label="Roads" data-takes-no-focus on.click={scroll.to_top()}>
     for level in Level.all {
       stars = game.stars_shown_on(level)
       <button
