@@ -3,7 +3,7 @@
 
 /* The margins leave room for the lanes' names, the distances, the slider and the openings' labels. */
 .plot { position: relative; margin: 2.8rem 2.4rem 0 4.4rem; font-size: 0.75rem; }
-.plot:not(:has(:global(.scrubber))) { margin-top: 1.4rem; }
+.plot:not(:has(:global(.on_diagram))) { margin-top: 1.4rem; }
 .plot span { position: absolute; white-space: nowrap; pointer-events: none; }
 
 h3 {
@@ -70,6 +70,7 @@ polygon { stroke: #0007; }
 .axis { position: relative; height: 1.4rem; }
 .axis span { top: 2px; translate: -50%; }
 
+.cursor { position: absolute; z-index: 1; top: 0; bottom: 1.4rem; border-left: 1px dashed var(--primary); pointer-events: none; }
 .call { position: absolute; top: 0; bottom: 1.4rem; width: 2px; margin-left: -1px; background: #7d7563; pointer-events: none; }
 .call span { top: 30px; z-index: 1; translate: -50%; padding-inline: 3px; background: var(--paper); font-weight: 600; }
 

@@ -1,11 +1,12 @@
 // The diagram of time against distance, with a strip for each lane.
+import ../game
 import ../rules/play { Play }
 import ../rules/road { Lane }
 import ../rules/round { time_limit }
 import ../rules/span { Span }
 import ../rules/vehicle { Vehicle }
 import ./axis { percent_along }
-import ./replay { Scrubber, watch_call }
+import ./replay { Slider, watch_call }
 import ./ribbons { braked_ribbon, distances, steady_ribbon, times, x_of, y_of }
 import ./units { seconds }
 
@@ -16,7 +17,8 @@ pub view Diagram(play: Play) {
       <Legend/>
     </header>
     <div class="plot">
-      <Scrubber/>
+      if replay.slider_place == :on_diagram { <Slider/> }
+      <Cursor/>
       <Openings play={play}/>
       for lane in reverse 0..=play.round.far_lane { <Strip play={play} lane={lane}/> }
       <div class="axis" aria-hidden="true">
@@ -37,6 +39,11 @@ pub view Diagram(play: Play) {
     </p>
     <Speeds play={play}/>
   </section>
+}
+
+// The moment that the picture shows.
+view Cursor() {
+  <div class="cursor" style.left="{percent_along(times, game.shown.now)}%"></div>
 }
 
 view Legend() {

@@ -1,14 +1,12 @@
 /* It lies above the lanes, which are tall, so that the picture can be seen while it's wound. */
-.scrubber { position: absolute; bottom: calc(100% + 20px); height: 1.4rem; max-width: 100%; }
+.on_diagram { position: absolute; bottom: calc(100% + 20px); width: var(--length); height: 1.4rem; max-width: 100%; }
 
 /* The middle of its thumb, and not the edge, should reach each end. */
-.scrubber input { display: block; width: calc(100% + 16px); max-width: none; height: 100%; min-height: 0; margin: 0 -8px; }
+.on_diagram input { display: block; width: calc(100% + 16px); max-width: none; height: 100%; min-height: 0; margin: 0 -8px; }
 
-.winder { display: flex; align-items: center; gap: 0.4rem; padding: 0 0.9rem 2px; }
-.winder input { flex: 1; min-width: 0; max-width: none; height: 2.25rem; min-height: 0; margin: 0; }
-.winder span { width: 3.2em; font-size: 0.85rem; font-variant-numeric: tabular-nums; text-align: right; white-space: nowrap; }
-
-.cursor { position: absolute; z-index: 1; top: 0; bottom: 1.4rem; border-left: 1px dashed var(--primary); pointer-events: none; }
+.under_picture { display: flex; align-items: center; gap: 0.4rem; padding: 0 0.9rem 2px; }
+.under_picture input { flex: 1; min-width: 0; max-width: none; height: 2.25rem; min-height: 0; margin: 0; }
+.under_picture span { width: 3.2em; font-size: 0.85rem; font-variant-numeric: tabular-nums; text-align: right; white-space: nowrap; }
 
 .caption {
   position: absolute;

@@ -10,52 +10,49 @@ pub fn watch_call(time: Int) {
   Window.scroll_into_view("picture")
 }
 
+pub type SliderPlace = on_diagram | under_picture
+
 // On a smaller screen, the picture and the top of the diagram may not both fit.
-const roomy_screen = "(width >= 1200px) and (height >= 600px)"
-var is_roomy = Window.matches_media(roomy_screen)
+fn place_for_screen() -> SliderPlace {
+  is_roomy = Window.matches_media("(width >= 1200px) and (height >= 600px)")
+  if is_roomy { :on_diagram } else { :under_picture }
+}
+
+pub var slider_place = place_for_screen()
 
 task follow_screen {
   loop {
     await Window.wait_for(["resize"])
-    @is_roomy = Window.matches_media(roomy_screen)
+    @slider_place = place_for_screen()
   }
 }
 
-// The diagram's cursor, and if there's room, the slider, which then lines up with the axis.
-pub view Scrubber() {
-  if @is_roomy {
-    <div class="scrubber" style.width="{percent_along(times, game.shown.end())}%"><Slider/></div>
-  }
-  <div class="cursor" style.left="{percent_along(times, game.shown.now)}%"></div>
-}
-
-// Otherwise the slider goes under the picture, and winding brings both fully into sight.
-pub view Winder() {
-  if not @is_roomy {
-    <div
-      id="winder"
-      class="winder"
-      on.input={for id in ["winder", "picture"] { Window.scroll_into_view(id) }}
-    >
-      <Slider/>
-      <span aria-hidden="true">{seconds(game.shown.now)}</span>
-    </div>
-  }
-}
-
-view Slider() {
+// On the diagram, it lines up with the axis. Under the picture, it gives the time in words, and
+// winding brings both fully into sight.
+pub view Slider() {
   live now = game.shown.now
+  live end = game.shown.end()
 
-  <input
-    type="range"
-    aria-label="Wind the replay"
-    aria-valuetext={seconds(@now)}
-    min={times.from}
-    max={game.shown.end()}
-    step="100"
-    value={@now}
-    on.input={game.wind_to(value)}
-  />
+  fn wind(time: Int) {
+    game.wind_to(time)
+    if @slider_place == :under_picture {
+      for id in ["slider", "picture"] { Window.scroll_into_view(id) }
+    }
+  }
+
+  <div id="slider" class={@slider_place.name} style.--length="{percent_along(times, @end)}%">
+    <input
+      type="range"
+      aria-label="Wind the replay"
+      aria-valuetext={seconds(@now)}
+      min={times.from}
+      max={@end}
+      step="100"
+      value={@now}
+      on.input={wind(value)}
+    />
+    if @slider_place == :under_picture { <span aria-hidden="true">{seconds(@now)}</span> }
+  </div>
 }
 
 // Says so when the picture shows a call that the player didn't make.

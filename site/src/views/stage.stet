@@ -4,7 +4,7 @@ import ../slow
 import ./eye_test_prompt { EyeTestWelcome, LookQuestion, LookUnderWay }
 import ./picture { Picture }
 import ./prompt { Lookout, RoadQuestion, UnderWay, Welcome }
-import ./replay { Caption, Winder }
+import ./replay { Caption, Slider }
 import ./report { Report }
 import ./roll_call { RollCall }
 
@@ -21,7 +21,7 @@ pub view Stage() {
       <Picture/>
       if game.card is :report(play) {
         <Caption play={play}/>
-        <Winder/>
+        if replay.slider_place == :under_picture { <Slider/> }
       }
       <RollCall/>
     </div>
