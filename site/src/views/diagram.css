@@ -1,4 +1,9 @@
 .diagram { --room: #9ad6a8; --hidden: #e2e0cf; --miss: #1238d8; }
+
+.legend { display: flex; flex-wrap: wrap; gap: 0 1rem; font-size: 0.82rem; }
+.legend li { display: flex; align-items: center; gap: 0.35rem; margin: 0; }
+.legend li::before { content: ""; width: 1.2em; height: 0.75em; border-radius: 2px; background: var(--key); }
+.legend .round::before { width: 0.75em; border-radius: 50%; }
 .legend .stroke::before { width: 4px; height: 1em; border-radius: 0; }
 
 /* The margins leave room for the lanes' names, the distances, the slider and the openings' labels. */

@@ -10,7 +10,7 @@ pub view EyeTestWelcome() {
   // It's none unless a test has been begun.
   live answered = eye_test.latest?.answers.size
 
-  <section class="note prompt" on.mount={scroll.to_top()}>
+  <section class="note prompt tight" on.mount={scroll.to_top()}>
     <h2>"Size or speed?"</h2>
     <p>
       "Watch {look_count} vehicles go behind the hedge. When time freezes, show where each one's "
@@ -26,7 +26,7 @@ pub view EyeTestWelcome() {
 }
 
 pub view LookUnderWay(index: Int) {
-  <section class="note prompt">
+  <section class="note prompt tight">
     <h2 class="count">{count(index)}</h2>
     <p>"Keep track of it behind the hedge. It keeps its speed."</p>
   </section>

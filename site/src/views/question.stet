@@ -7,7 +7,7 @@ import ./units { whole_meters }
 pub view Question(query: Query, children: view()) {
   live distance = game.marker else query.start
 
-  <section class="note prompt question">
+  <section class="note prompt tight">
     <h2>"Where's the {query.vehicle.name()} now?"</h2>
     <p>children()</p>
     // The slider counts down toward the ducks, so that it runs the same way as the road.

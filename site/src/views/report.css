@@ -1,3 +1,8 @@
+@media (width >= 700px) {
+  section.report { padding: 1.4rem 1.6rem; gap: 0.8rem; }
+  h2 { font-size: 1.9rem; }
+}
+
 .headline { display: grid; gap: inherit; scroll-margin-block: 1.4rem 0.5rem; }
 
 .stars { display: grid; grid-template-columns: repeat(3, 1fr); gap: 0.5rem; }

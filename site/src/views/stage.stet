@@ -14,7 +14,6 @@ pub view Stage() {
     class.crossing={game.card is :under_way}
     class.over={game.card is :report(_)}
     class.slowed={game.is_slowed}
-    class.testing={game.chosen_road is none}
   >
     <div class="frame">
       <WaitingChange/>
