@@ -1,5 +1,5 @@
 import test_tabs { css, wait }
-import ./playing { cross_at, finish, open_game, skip_questions, text_of, watch }
+import ./steps/playing { cross_at, finish, open_game, skip_questions, text_of, watch }
 
 with test_tabs
 

@@ -1,8 +1,7 @@
 import test_tabs { css, wait }
-import ./playing { finish, open_game, text_of, watch }
-import ./testing {
-  looks, place, remember_looks, small_too_far, start_test, take_looks, wait_for_question,
-}
+import ./rules/samples { small_too_far }
+import ./steps/playing { call_at, cross_at, move_marker, open_game, place, text_of, watch }
+import ./steps/taking_eye_test { looks, remember_looks, start_test, take_looks, wait_for_question }
 
 with test_tabs
 
@@ -63,17 +62,14 @@ test "starting afresh forgets the tests, once the player has said yes" {
 
 test "choosing the test ends a round, and it's offered beside the roads' chart too" {
   tab = open_game()
-  watch(tab, 3500ms)
-  tab.press("space")
-  tab.type("Your guess", "-26")
+  call_at(tab, 3500ms)
+  move_marker(tab, 26_000)
   tab.click("Eye test")
   wait(10s)
   expect text_of(tab, "nav [aria-pressed=true]") == "Eye test" and tab.is_visible("Dawn, 2 stars")
   expect text_of(tab, ".roll-call p") == "6 waiting · 0 on the road · 0 across"
   tab.click("Dawn, 2 stars")
-  watch(tab, 3s)
-  tab.press("space")
-  finish(tab)
+  cross_at(tab, 3s)
   tab.click("Take the eye test")
   expect tab.is_focused("Start") and tab.count(css(".diagram, .report")) == 0
 }

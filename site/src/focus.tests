@@ -1,6 +1,6 @@
 import test_tabs { BoundingBox, BrowserTab, css, wait }
-import ./playing { cross_at, open_game, text_of, watch }
-import ./testing { looks, remember_looks, wait_for_question }
+import ./steps/playing { cross_at, is_pressed, open_game, text_of, watch }
+import ./steps/taking_eye_test { looks, remember_looks, wait_for_question }
 
 with test_tabs
 
@@ -8,7 +8,7 @@ test "Space, the arrow keys and Enter work after a click on the chosen road, Sou
   tab = open_game()
   for button in ["Dawn, 0 stars", "Sound"] { tab.click(button) }
   tab.press("space")
-  expect tab.is_visible("Watch the road…") and tab.attribute("Sound", "aria-pressed") == "false"
+  expect tab.is_visible("Watch the road…") and not is_pressed(tab, "Sound")
   wait(9500ms)
   tab.press("space")
   tab.click("Sound")
@@ -18,7 +18,7 @@ test "Space, the arrow keys and Enter work after a click on the chosen road, Sou
   expect tab.attribute("Your guess", "aria-valuetext") == "43 m from the ducks"
   tab.press("enter")
   expect text_of(tab, ".prompt h2") == "Where's the pink van now?"
-  expect tab.attribute("Sound", "aria-pressed") == "true"
+  expect is_pressed(tab, "Sound")
 }
 
 // Each part of the game where keys do something, and the control that hears them there.
@@ -117,5 +117,5 @@ test "Enter presses the button that's been tabbed to, even after a click on some
   tab.press("shift+tab")
   tab.click(css(".prompt p"))
   tab.press("enter")
-  expect tab.attribute("Sound", "aria-pressed") == "false" and tab.is_visible("Start")
+  expect not is_pressed(tab, "Sound") and tab.is_visible("Start")
 }

@@ -1,5 +1,5 @@
 import test_tabs { css, wait }
-import ./playing { open_game, text_of }
+import ./steps/playing { open_game, text_of }
 
 with test_tabs
 

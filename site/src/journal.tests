@@ -1,15 +1,11 @@
 import test_tabs { BrowserTab, css, wait }
-import ./playing { cross_at, finish, open_game, open_road, text_of, watch }
+import ./steps/playing { call_at, cross_at, finish, open_game, open_road, place, text_of }
 
 with test_tabs
 
 test "a road keeps its best stars through a reload and a worse round" {
   tab = open_game()
-  watch(tab, 3500ms)
-  tab.press("space")
-  tab.type("Your guess", "-26")
-  tab.press("enter")
-  finish(tab)
+  cross_at(tab, 3500ms, guesses: [26_000])
   expect text_of(tab, ".stars .earned span")
     == "A clean crossing | In the middle half of an opening | A guess within 4 meters"
   tab.reload()
@@ -30,10 +26,8 @@ test "a journal that makes no sense is set aside" {
 
 test "a round's stars are kept if another road is chosen as the ducklings reach the pond" {
   tab = open_game()
-  watch(tab, 3500ms)
-  tab.press("space")
-  tab.type("Your guess", "-26")
-  tab.press("enter")
+  call_at(tab, 3500ms)
+  place(tab, 26_000)
   wait(5s)
   expect text_of(tab, ".roll-call p") == "0 waiting · 0 on the road · 6 across"
   tab.click("Morning, 0 stars")
@@ -53,14 +47,9 @@ table Step     | stars: Int | guesses: Int {
 
 fn take_step(tab: BrowserTab, step: Step) {
   match step {
-    :call => {
-      watch(tab, 5s)
-      tab.press("space")
-    }
-    :first_guess | :second_guess => {
-      tab.type("Your guess", if step == :first_guess { "-62" } else { "-20" })
-      tab.press("enter")
-    }
+    :call => call_at(tab, 5s)
+    :first_guess => place(tab, 62_000)
+    :second_guess => place(tab, 20_000)
     :cross => wait(6500ms)
     :report => finish(tab)
     :replay => {

@@ -1,9 +1,9 @@
 // Plays rounds while pressing things at random, and holds the page to a stopwatch.
 import random
 import test_tabs { BrowserTab, css, wait }
-import ./playing { open_game, text_of }
 import ./rules/play { Play }
 import ./rules/traffic { make_round }
+import ./steps/playing { is_pressed, open_game, text_of }
 
 with test_tabs
 
@@ -14,14 +14,12 @@ fn press(tab: BrowserTab, choice: Press) {
   match choice {
     :s_key => tab.press("s")
     :slow_button => tab.click("Slow")
-    :other_tab => tab.store(:local, "slow", "{not is_ticked(tab)}")
+    :other_tab => tab.store(:local, "slow", "{not is_pressed(tab, "Slow")}")
     :sound_button => tab.click("Sound")
     :arrow_key => tab.press("left")
     :words => tab.click(css(".prompt h2"))
   }
 }
-
-fn is_ticked(tab: BrowserTab) -> Bool { tab.attribute("Slow", "aria-pressed") == "true" }
 
 fn expect_to_show(tab: BrowserTab, play: Play) {
   tally = play.roll_call()
@@ -37,7 +35,7 @@ test "whatever is pressed, a round keeps the pace that it began with until its r
   tab = open_game()
   for round, button in ["Start", "Try again"] {
     began_slow = (seed + round) % 2 == 1
-    if is_ticked(tab) != began_slow { tab.click("Slow") }
+    if is_pressed(tab, "Slow") != began_slow { tab.click("Slow") }
     tab.click(button)
     var play = Play(:dawn, make_round(:dawn, 1))
     play.start()

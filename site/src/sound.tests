@@ -1,10 +1,10 @@
 import test_tabs
-import ./playing { open_game }
+import ./steps/playing { is_pressed, open_game }
 
 test "sound stays off once it's been turned off" with test_tabs {
   tab = open_game()
-  expect tab.attribute("Sound", "aria-pressed") == "true"
+  expect is_pressed(tab, "Sound")
   tab.click("Sound")
   tab.reload()
-  expect tab.attribute("Sound", "aria-pressed") == "false"
+  expect not is_pressed(tab, "Sound")
 }

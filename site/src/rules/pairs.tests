@@ -1,4 +1,5 @@
 import ./look { draw_looks }
+import ./samples { small_too_far }
 
 // Answers a test. `guess` gives a look's answer, or none to skip it.
 fn placings_for(seed: Int, guess: fn(Look) -> Int?) -> List<Placing> {
@@ -7,10 +8,6 @@ fn placings_for(seed: Int, guess: fn(Look) -> Int?) -> List<Placing> {
 
 fn firm(lean: Lean, farther: Int, mean_difference: Int) -> Verdict {
   Verdict { lean, is_early: false, pairs: 12, farther, mean_difference }
-}
-
-fn small_too_far(look: Look) -> Int {
-  if look.kind.build == :small { look.distance + 5000 } else { look.distance }
 }
 
 test "putting every vehicle at 20 m shows nothing, and firmly" (seed: Int) {

@@ -1,5 +1,6 @@
-// A small round whose figures have been worked out by hand, for other tests to share.
+// Samples for other tests to share. The small round has had its figures worked out by hand.
 import ./brood { Brood }
+import ./look { Look }
 import ./round { Round }
 import ./span { Span }
 import ./vehicle { Vehicle }
@@ -14,4 +15,10 @@ pub const van = Vehicle { kind: :van, paint: :white, lane: 1, speed: 8, arrival:
 
 pub fn sample_round() -> Round {
   Round(1, family, [bus, scooter, van], Span { from: 7000, to: 8000 })
+}
+
+// The answer of someone who puts the eye test's small vehicles 5 m too far away, and the rest
+// right.
+pub fn small_too_far(look: Look) -> Int {
+  if look.kind.build == :small { look.distance + 5000 } else { look.distance }
 }

@@ -1,4 +1,4 @@
-const bus = Vehicle { kind: :bus, paint: :red, lane: 0, speed: 8, arrival: 5000 }
+import ./samples { bus }
 
 test "a vehicle covers the same ground each second" {
   expect [0, 1000, 5000, 6000].map(time => bus.distance_at(time)) == [40_000, 32_000, 0, -8000]

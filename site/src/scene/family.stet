@@ -5,7 +5,7 @@ import ../rules/play { Play }
 import ../rules/road { lane_width }
 import ../rules/traffic { gathering_time }
 import ./brush { between }
-import ./camera { Point, to_meters, project }
+import ./camera { Point, project, to_meters }
 import ./ducks { Pose }
 import ./landscape { pond_center }
 

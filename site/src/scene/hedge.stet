@@ -3,7 +3,7 @@ import math { tau }
 import random { Rng }
 import ../rules/level { Level }
 import ./brush { Brush, between, mix }
-import ./camera { Point, height_at, to_meters, project, road_width }
+import ./camera { Point, height_at, project, road_width, to_meters }
 
 const tallest_vehicle = 3.1
 const foot = -1.8

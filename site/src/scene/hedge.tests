@@ -1,8 +1,9 @@
 // These read the canvas back, to see that the hedge hides what the rules say that it does.
 import test_tabs { BrowserTab, TestColor, wait }
-import ../playing { color_at, open_game, open_road, skip_questions, watch }
 import ../rules/road { lane_middle }
 import ../rules/traffic { make_round }
+import ../steps/pixels { color_at }
+import ../steps/playing { open_game, open_road, place, skip_questions, watch }
 
 with test_tabs
 
@@ -47,8 +48,7 @@ fn colors_around_call(level: Level, call: Int, points: [Point]) -> List<List<Tes
   tab.press("space")
   wait(250ms)
   first_question = points.map(point => color_at(tab, point))
-  tab.type("Your guess", "-40")
-  tab.press("enter")
+  place(tab, 40_000)
   wait(250ms)
   expect tab.is_visible("No idea")
   second_question = points.map(point => color_at(tab, point))

@@ -4,7 +4,7 @@ import ../rules/level { Level }
 import ../rules/road { Lane, lane_width, path_reach }
 import ./brush { Brush, Color, between, mix, white }
 import ./camera {
-  Point, to_meters, patch, project, road_width, scale_at, scene_height, scene_width,
+  Point, patch, project, road_width, scale_at, scene_height, scene_width, to_meters,
 }
 import ./sky { paint_sky, sky_of }
 

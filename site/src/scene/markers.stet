@@ -4,7 +4,7 @@ import ../rules/road { lane_middle }
 import ../rules/sight { Hedge }
 import ./brush { Brush, white }
 import ./bubble { Bubble, paint_bubble }
-import ./camera { to_meters, patch, project }
+import ./camera { patch, project, to_meters }
 import ./vehicles { paint_vehicle }
 
 // A guess fades for this long after the traffic moves on.

@@ -3,8 +3,9 @@
 // At the call, the orange mini is 38.2 m away in the far lane, and the pink van is 14.5 m away in
 // the near one. The player puts them at 30 m and 20 m.
 import test_tabs { BrowserTab, css, wait }
-import ../playing { color_at, finish, open_game, watch }
-import ./camera { Point, scene_width }
+import ../steps/pixels { canvas_scale, color_at }
+import ../steps/playing { call_at, finish, move_marker, open_game }
+import ./camera { Point }
 
 with test_tabs
 
@@ -42,16 +43,15 @@ type Control = slider | finger
 fn call_with(control: Control) -> BrowserTab {
   tab = open_game()
   if control == :finger { tab.resize(390, 700, pixel_ratio: 3) }
-  watch(tab, 5s)
-  tab.press("space")
+  call_at(tab, 5s)
   tab
 }
 
 fn put(tab: BrowserTab, control: Control, subject: Subject, nose: Int) {
   match control {
-    :slider => tab.type("Your guess", "{-nose}")
+    :slider => move_marker(tab, 1000 * nose)
     :finger => {
-      scale = tab.bounding_box(css("canvas")).width / scene_width
+      scale = canvas_scale(tab)
       (x, y) = project(F64(nose) + subject.length / 2.0, subject.across)
       tab.finger_down(css("canvas"), 100, y * scale)
       tab.finger_move(css("canvas"), x * scale, y * scale)

@@ -3,7 +3,7 @@ import ../rules/brood { duckling_count, mother }
 import ../rules/play { Play }
 import ../rules/road { lane_middle }
 import ./bubble { Bubble }
-import ./camera { to_meters, project }
+import ./camera { project, to_meters }
 import ./family { pose_of }
 import ./roadway { Sighting }
 

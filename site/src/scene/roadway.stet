@@ -5,7 +5,7 @@ import ../rules/play { Play }
 import ../rules/road { lane_middle }
 import ../rules/vehicle { Kind, Paint, Vehicle }
 import ./brush { Brush, ink, white }
-import ./camera { to_meters, patch, project }
+import ./camera { patch, project, to_meters }
 import ./vehicles { paint_vehicle }
 
 const parade_time = 21_000

@@ -1,13 +1,14 @@
 // These read the canvas back, and compare it with what the rules say is there.
 import math
 import test_tabs { BrowserTab, TestColor, wait }
-import ../playing { color_at, cross_at, open_road, skip_questions, watch }
 import ../rules/brood { Duck }
 import ../rules/road { lane_middle }
 import ../rules/sight { view_limit }
 import ../rules/traffic { make_round }
 import ../rules/vehicle { Kind, Paint, Vehicle }
-import ./camera { Point, to_meters, project }
+import ../steps/pixels { color_at }
+import ../steps/playing { cross_at, open_road, skip_questions, watch }
+import ./camera { Point, project, to_meters }
 
 with test_tabs
 

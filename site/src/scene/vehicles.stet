@@ -3,7 +3,7 @@ import ../rules/road { lane_middle }
 import ../rules/vehicle { Paint, Vehicle }
 import ./body { Body, box, ring }
 import ./brush { Brush, Color, ink }
-import ./camera { to_meters, patch }
+import ./camera { patch, to_meters }
 
 const glass = 0x2f4a63
 const cream = 0xf7f0de

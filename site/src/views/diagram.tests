@@ -1,6 +1,6 @@
 import test_tabs { BrowserTab, css, wait }
-import ../playing { cross_at, finish, open_game, open_road, text_of, watch }
 import ../rules/level { Level }
+import ../steps/playing { cross_at, cross_late_and_guess, open_game, open_road, text_of, watch }
 
 with test_tabs
 
@@ -30,11 +30,7 @@ test "every opening is shown, but only once the round is over" {
 
 test "the call, the brood, the guess and the braking are where they happened" {
   tab = open_game()
-  watch(tab, 5s)
-  tab.press("space")
-  tab.type("Your guess", "-44")
-  tab.click("It's there")
-  finish(tab)
+  cross_at(tab, 5s, guesses: [44_000])
   expect extents(tab, ".call") == [(5.0, 5.0)] and text_of(tab, ".call") == "Your call, 5.0 s"
   expect tab.attribute(css("[data-lane='0'] .brood"), "x") == "5.3"
   expect tab.attribute(css("[data-lane='1'] .brood"), "x") == "5.9"
@@ -47,9 +43,7 @@ test "the call, the brood, the guess and the braking are where they happened" {
 
 test "a brood that was held back is drawn from when the van had passed" {
   tab = open_game()
-  watch(tab, 7s)
-  tab.press("space")
-  finish(tab)
+  cross_at(tab, 7s)
   expect tab.attribute(css("[data-lane='0'] .brood"), "x") == "7.712"
 }
 
@@ -99,18 +93,6 @@ test "all that resting the mouse would tell is also written out, by lane" {
   expect not tab.overflows_horizontally(css("html"))
 }
 
-// The mini is 38.2 m away in the far lane, and the van is 14.5 m away in the near one.
-fn guess_both(tab: BrowserTab) {
-  watch(tab, 5s)
-  tab.press("space")
-  for guess in ["-30", "-20"] {
-    tab.type("Your guess", guess)
-    tab.press("enter")
-  }
-
-  finish(tab)
-}
-
 // Reads the two ends of a mark off its strip's own scale, the lower first.
 fn meters_spanned(tab: BrowserTab, lane: Lane, mark: Str) -> (F64, F64) {
   [zero, _, eighty] = tab.bounding_boxes(css("[data-lane='{lane}'] .distance"))
@@ -126,7 +108,7 @@ test "a line joins each dot to the truth, and a bar marks that end" {
   (width, height) = each((1280, 800), (390, 700))
   tab = open_game()
   tab.resize(width, height)
-  guess_both(tab)
+  cross_late_and_guess(tab)
   expect [1, 0].map(lane => meters_spanned(tab, lane, ".miss")) == [(30.0, 38.2), (14.5, 20.0)]
   expect [1, 0].map(lane => meters_spanned(tab, lane, ".truth")) == [(37.7, 38.7), (14.0, 15.0)]
   expect [1, 0].map(lane => meters_spanned(tab, lane, ".guess")) == [(30.0, 30.0), (20.0, 20.0)]

@@ -1,7 +1,7 @@
 import test_tabs { BoundingBox, BrowserTab, css }
-import ../playing { text_of }
 import ../rules/look { Look }
-import ../testing { looks, show_result }
+import ../steps/playing { text_of }
+import ../steps/taking_eye_test { looks, show_result }
 
 with test_tabs
 

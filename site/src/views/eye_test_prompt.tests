@@ -1,10 +1,11 @@
 // These read the canvas back during a look, and place its vehicle by the picture.
 import test_tabs { BrowserTab, TestColor, css, wait }
-import ../playing { color_at, open_game }
 import ../rules/look { Look }
 import ../rules/vehicle { Kind }
-import ../scene/camera { Point, project, scene_width }
-import ../testing { remember_new_test, wait_for_question }
+import ../scene/camera { Point, project }
+import ../steps/pixels { canvas_scale, color_at, shows_van }
+import ../steps/playing { move_marker, open_game }
+import ../steps/taking_eye_test { remember_new_test, wait_for_question }
 
 with test_tabs
 
@@ -19,12 +20,9 @@ fn watch_looks(looks: [Look]) -> BrowserTab {
   tab
 }
 
-// Of these places for the van's nose, the ones where its roof would be pink.
+// Of these places for the van's nose, the ones where it shows.
 fn van_among(tab: BrowserTab, noses: [F64]) -> List<F64> {
-  noses.filter(nose => {
-    color = color_at(tab, project(nose + 3.8, 1.5, up: 2.3))
-    color.r > 180 and color.r > color.g + 25
-  })
+  noses.filter(nose => shows_van(tab, nose))
 }
 
 test "the vehicle drives in at its speed, and its marker starts at 8 m or at 37 m" {
@@ -63,7 +61,7 @@ fn all_that_shows(look: Look) -> List<(Text, List<TestColor>)> {
   shown.push((tab.screen(), telling_colors(tab)))
   wait(750ms)
   shown.push((tab.screen(), telling_colors(tab)))
-  tab.type("Your guess", "-20")
+  move_marker(tab, 20_000)
   wait(250ms)
   shown.push((tab.screen(), telling_colors(tab)))
   tab.click("It's there")
@@ -86,7 +84,7 @@ test "the same gesture puts every kind of vehicle in the same place" {
   set_time_limit(120s)
   looks = Kind.all.map(kind => Look { ..van, kind, pace: :fast })
   tab = watch_looks(looks)
-  scale = tab.bounding_box(css("canvas")).width / scene_width
+  scale = canvas_scale(tab)
   for look in looks {
     wait_for_question(look)
     var places = List<Text>()

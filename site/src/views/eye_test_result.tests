@@ -1,7 +1,8 @@
 import test_tabs { BrowserTab, css }
-import ../playing { open_game, text_of }
-import ../testing {
-  looks, remember_looks, show_result, small_too_far, start_test, take_looks, wait_for_question,
+import ../rules/samples { small_too_far }
+import ../steps/playing { is_pressed, move_marker, open_game, text_of }
+import ../steps/taking_eye_test {
+  looks, remember_looks, show_result, start_test, take_looks, wait_for_question,
 }
 
 with test_tabs
@@ -97,7 +98,7 @@ test "no press that answers the last look goes on to throw the result away" {
   tab.click("Eye test")
   tab.click("Carry on")
   wait_for_question(looks[23])
-  tab.type("Your guess", "-20")
+  move_marker(tab, 20_000)
   if each(true, false) { tab.double_click("It's there") }
   for key in ["enter", "enter", "space"] { tab.press(key) }
   expect findings(tab).size == 4
@@ -122,5 +123,5 @@ test "one pair is too few to say, and starting afresh from its result leaves Sou
   expect text_of(tab, ".miss") == "Your average miss was 3.5 m."
   for button in ["Sound", "Start afresh", "Forget them"] { tab.click(button) }
   expect text_of(tab, ".prompt h2") == "Dewdrop Lane 2 lanes" and tab.is_focused("Start")
-  expect tab.attribute("Sound", "aria-pressed") == "false"
+  expect not is_pressed(tab, "Sound")
 }

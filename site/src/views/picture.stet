@@ -3,7 +3,7 @@ import browser
 import ../game
 import ../rules/road { lane_middle }
 import ../rules/road_clock { RoadClock }
-import ../scene/camera { distance_under, to_meters, scene_width }
+import ../scene/camera { distance_under, scene_width, to_meters }
 import ../scene/landscape { share_with_path }
 import ../scene/scene { Scenery, paint_scene }
 

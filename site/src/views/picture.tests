@@ -1,22 +1,19 @@
-import test_tabs { BrowserTab, TestColor, css, wait }
-import ../playing { color_at, finish, open_game, open_road, skip_questions, watch }
+import test_tabs { TestColor, css, wait }
 import ../rules/guess { vehicles_to_place }
 import ../rules/level { Level }
 import ../rules/traffic { make_round }
-import ../scene/camera { Point, height_at, to_meters, project, road_width, scene_height }
+import ../scene/camera {
+  Point, height_at, project, road_width, scene_height, scene_width, to_meters,
+}
 import ../scene/landscape { pond_center }
-import ../testing { looks, place, remember_looks, wait_for_question }
-import ./screens {
+import ../steps/pixels { color_at, scale_of, shows_van }
+import ../steps/playing { call_at, finish, open_game, open_road, place, skip_questions, watch }
+import ../steps/screens {
   Screen, faults_on, landmarks, layout_fault, out_of_sight, round_buttons, screens_for,
 }
+import ../steps/taking_eye_test { looks, remember_looks, wait_for_question }
 
 with test_tabs
-
-// Looks for the roof of the pink van, if its nose were this many meters up the road.
-fn shows_van(tab: BrowserTab, distance: F64) -> Bool {
-  color = color_at(tab, project(distance + 3.8, 1.5, up: 2.3))
-  color.r > 180 and color.r > color.g + 25
-}
 
 test "the van is seen, then hidden, and comes out when it's due" {
   tab = open_game()
@@ -62,8 +59,7 @@ test "the vehicles that drive by before Start are slowed too" {
 
 test "after a late call, the van stands at the line while a duckling passes" {
   tab = open_game()
-  watch(tab, 6s)
-  tab.press("space")
+  call_at(tab, 6s)
   skip_questions(tab)
   wait(1750ms)
   (x, y) = project(0.45, 1.45)
@@ -117,7 +113,7 @@ test "on every screen, a change of pace that's waiting shows, and moves and cove
     expect (screen, screen.shows(notice)) == (screen, true)
 
     // The road climbs to the left, so that corner is the nearest to the roof of a far truck.
-    scale = canvas.width / scene_width
+    scale = scale_of(canvas)
     roof = height_at((notice.x - canvas.x) / scale, road_width(level.far_lane), up: 3.1)
     expect (screen, notice.y + notice.height < canvas.y + roof * scale) == (screen, true)
     tab.press("s")
@@ -202,8 +198,7 @@ test "on every road and screen, a question shows with its picture, its slider an
   level = each(Level.all)
   call = call_that_asks_about_a_sports_car(level)
   tab = open_road(level)
-  watch(tab, Duration.from_ms(call))
-  tab.press("space")
+  call_at(tab, Duration.from_ms(call))
   expect tab.has_text(css(".prompt h2"), "sports car")
   points = question_landmarks(level, 4500 + call)
   expect faults_on(tab, screens_for(level), points, question_parts) == []

@@ -1,19 +1,19 @@
 import test_tabs { BrowserTab, css, wait }
-import ../playing { finish, open_game, text_of, watch }
-import ../scene/camera { project, scene_width }
+import ../scene/camera { project }
+import ../steps/pixels { canvas_scale }
+import ../steps/playing { call_at, finish, move_marker, open_game, text_of, watch }
 
 with test_tabs
 
 // At 5 s, the mini is 38.2 m away and the van is 14.5 m away.
 fn call_with_two_hidden() -> BrowserTab {
   tab = open_game()
-  watch(tab, 5s)
-  tab.press("space")
+  call_at(tab, 5s)
   tab
 }
 
 fn point_at_far_lane(tab: BrowserTab, distance: F64) {
-  scale = tab.bounding_box(css("canvas")).width / scene_width
+  scale = canvas_scale(tab)
   tab.point_at(css("canvas"), project(distance, 4.5).0 * scale, 300)
 }
 
@@ -21,10 +21,10 @@ test "each guess is compared with where the vehicle was at the call" {
   tab = call_with_two_hidden()
   wait(5s)
   expect text_of(tab, ".prompt h2") == "Where's the orange mini now?"
-  tab.type("Your guess", "-44")
+  move_marker(tab, 44_000)
   tab.double_click("It's there")
   expect text_of(tab, ".prompt h2") == "Where's the pink van now?"
-  tab.type("Your guess", "-13")
+  move_marker(tab, 13_000)
   tab.press("right")
   tab.press("enter")
   finish(tab)

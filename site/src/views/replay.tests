@@ -1,5 +1,5 @@
 import test_tabs { css, wait }
-import ../playing { cross_at, open_game, text_of }
+import ../steps/playing { cross_at, open_game, text_of }
 
 with test_tabs
 

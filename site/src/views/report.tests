@@ -1,7 +1,6 @@
 import test_tabs { css }
-import ../playing { cross_at, finish, open_road, text_of, watch }
 import ../rules/level { Level }
-import ../testing { place }
+import ../steps/playing { cross_at, open_road, text_of }
 
 with test_tabs
 
@@ -41,10 +40,7 @@ test "a call that misses by under a tenth of a second is a whisker too early" {
 
 test "a guess within half a meter is right where it was, and earns a star after a bad call" {
   tab = open_road(:dawn)
-  watch(tab, 5s)
-  tab.press("space")
-  for guess in [38_000, 15_000] { place(tab, guess) }
-  finish(tab)
+  cross_at(tab, 5s, guesses: [38_000, 15_000])
   expect tab.texts(css(".guesses li")) == [
     "You put the orange mini right where it was.",
     "You put the pink van 0.5 m farther away than it was.",

@@ -1,32 +1,19 @@
 import test_tabs { BrowserTab, css, wait }
-import ../playing { cross_at, finish, open_game, text_of, watch }
+import ../steps/playing { cross_at, open_game, text_of }
 
 with test_tabs
 
 // Stores so many guesses about each build, the small ones first. Unless `errors` says otherwise,
 // they put small vehicles 6 m too far away, and large ones 2 m too near.
-pub fn remember_guesses(
-  tab: BrowserTab,
-  small: Size,
-  large: Size,
-  errors: (Int, Int) = (6000, -2000),
-) {
+fn remember_guesses(tab: BrowserTab, small: Size, large: Size, errors: (Int, Int) = (6000, -2000)) {
   guesses = List.filled(small, `{"build":"small","time_hidden":2000,"error":` + "{errors.0}}")
     + List.filled(large, `{"build":"large","time_hidden":4000,"error":` + "{errors.1}}")
   tab.store(:local, "journal", `{"judgments":[` + guesses.join(",") + "]}")
 }
 
-fn guess_the_mini(tab: BrowserTab) {
-  watch(tab, 5s)
-  tab.press("space")
-  tab.type("Your guess", "-44")
-  tab.press("enter")
-  finish(tab)
-}
-
 test "a guess is counted once, and plotted by its time and its error" {
   tab = open_game()
-  guess_the_mini(tab)
+  cross_at(tab, 5s, guesses: [44_000])
   tab.click("Replay")
   wait(9s)
   expect tab.texts(css("dd"))
@@ -59,7 +46,7 @@ test "a habit shows once there are enough guesses, and starting afresh forgets i
 test "only the latest 40 guesses are kept" {
   tab = open_game()
   remember_guesses(tab, 20, 20)
-  guess_the_mini(tab)
+  cross_at(tab, 5s, guesses: [44_000])
   expect tab.count(css(".dot")) == 40
     and tab.attribute(css(".dot:last-child"), "data-build") == "small"
 }
@@ -120,18 +107,13 @@ test "a new guess is counted with those that were saved" {
   remember_guesses(tab, 11, 12)
   tab.reload()
   wait(1s)
-  guess_the_mini(tab)
+  cross_at(tab, 5s, guesses: [44_000])
   expect answers(tab) == firm(yes)
 }
 
 test "a firm answer is early again once the twelfth guess of a sort is no longer kept" {
   tab = open_game()
   remember_guesses(tab, 12, 28)
-  watch(tab, 5s)
-  tab.press("space")
-  tab.click("No idea")
-  tab.type("Your guess", "-12")
-  tab.press("enter")
-  finish(tab)
+  cross_at(tab, 5s, guesses: [none, 12_000])
   expect answers(tab) == early(yes)
 }

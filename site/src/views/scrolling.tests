@@ -1,9 +1,12 @@
 // Wherever the page has been scrolled to, what the player needs next has to be in sight.
 import test_tabs { BrowserTab, css, wait }
-import ../playing { cross_at, finish, open_game, open_road, text_of, watch }
 import ../rules/level { Level }
-import ../testing { place, remember_looks, small_too_far }
-import ./screens { Screen, landmarks, layout_fault, out_of_sight, screens_for }
+import ../rules/samples { small_too_far }
+import ../steps/playing {
+  call_at, cross_at, cross_late_and_guess, finish, open_game, open_road, place_all, text_of, watch,
+}
+import ../steps/screens { Screen, landmarks, layout_fault, out_of_sight, screens_for }
+import ../steps/taking_eye_test { remember_looks }
 
 with test_tabs
 
@@ -29,10 +32,7 @@ test "on a phone, a report opens at its headline, and Space or Enter presses its
   (width, height, key) = each((375, 553, "space"), (667, 375, "enter"), (320, 480, "space"))
   screen = Screen { width, height }
   tab = open_on(screen)
-  watch(tab, 5s)
-  tab.press("space")
-  for guess in [30_000, 20_000] { place(tab, guess) }
-  finish(tab)
+  cross_late_and_guess(tab)
   expect text_of(tab, ".report h2, .report [role=status]")
     .starts_with("Screech! Quack! | The pink van had to brake.")
   expect shows_headline(tab, screen)
@@ -94,8 +94,7 @@ test "however the page was scrolled, a report and the card after it open with al
   way = each(Way.all)
   screen = Screen { width, height }
   tab = open_on(screen)
-  watch(tab, 3s)
-  tab.press("space")
+  call_at(tab, 3s)
   tab.scroll_by(css("h1"), 0, 500)
   finish(tab)
   expect shows_headline(tab, screen) and tab.is_focused("Next road")
@@ -122,9 +121,8 @@ test "the longest report, and the one when time runs out, open at their headline
   screen = Screen { width, height }
   tab = open_road(:night)
   tab.resize(width, height)
-  watch(tab, if is_late { 30s } else { 9500ms })
-  tab.press("space")
-  while tab.is_visible("No idea") { place(tab, 20_000) }
+  call_at(tab, if is_late { 30s } else { 9500ms })
+  place_all(tab, 20_000)
   finish(tab)
   expect shows_headline(tab, screen) and tab.is_focused("Try again")
 }
@@ -169,9 +167,8 @@ test "on every screen, winding the replay shows the slider and the whole picture
   set_time_limit(240s)
   (level, call) = each((Level.morning, 30s), (Level.dawn, 5s), (Level.night, 9500ms))
   tab = open_road(level)
-  watch(tab, call)
-  tab.press("space")
-  while tab.is_visible("No idea") { place(tab, 20_000) }
+  call_at(tab, call)
+  place_all(tab, 20_000)
   finish(tab)
   for screen in screens_for(level) + [Screen { width: 1200, height: 600 }] {
     tab.resize(screen.width, screen.height)

@@ -1,9 +1,9 @@
-// Steps that the eye test's page tests share.
+// The steps of an eye test, for the page tests to share.
 import json
 import test_tabs { BrowserTab, wait }
-import ./playing { open_game, text_of }
-import ./rules/eye_test { test_to_take }
-import ./rules/look { Look, draw_looks }
+import ../rules/eye_test { test_to_take }
+import ../rules/look { Look, draw_looks }
+import ./playing { open_game, place, text_of }
 
 pub const looks = draw_looks(1)
 
@@ -17,13 +17,6 @@ pub fn start_test() -> BrowserTab {
 // Waits from the start of a look until its vehicle has covered the road from 85 m.
 pub fn wait_for_question(look: Look) {
   wait(Duration.from_ms(750 + (85_000 - look.distance) / look.pace.speed))
-}
-
-// Puts the vehicle so many millimeters away, or skips it.
-pub fn place(tab: BrowserTab, guess: Int?) {
-  distance = guess else return tab.click("No idea")
-  tab.type("Your guess", "{-distance / 1000}")
-  tab.click("It's there")
 }
 
 pub fn take_looks(tab: BrowserTab, from: Int, to: Int, guess: fn(Look) -> Int?) {
@@ -47,10 +40,6 @@ pub fn remember_looks(tab: BrowserTab, count: Int, guess: fn(Look) -> Int?) {
 // Saves a test that has these looks, and no answers yet.
 pub fn remember_new_test(tab: BrowserTab, chosen: [Look]) {
   tab.store(:local, "eye_test", json.encode(test_to_take(none, chosen)))
-}
-
-pub fn small_too_far(look: Look) -> Int {
-  if look.kind.build == :small { look.distance + 5000 } else { look.distance }
 }
 
 pub fn show_result(guess: fn(Look) -> Int?) -> BrowserTab {

@@ -3,8 +3,9 @@ import test_tabs { BoundingBox, BrowserTab, css }
 import ../rules/level { Level }
 import ../rules/play { Play }
 import ../rules/traffic { make_round }
-import ../scene/camera { Point, height_at, project, road_width, scene_width }
+import ../scene/camera { Point, height_at, project, road_width }
 import ../scene/family { everyone, pose_of }
+import ./pixels { scale_of }
 
 pub data Screen { width: Int, height: Int }
 
@@ -25,7 +26,7 @@ pub fn Screen.shows(self, box: BoundingBox) -> Bool {
 pub fn out_of_sight(tab: BrowserTab, screen: Screen, points: [Point]) -> List<Point> {
   [frame, canvas, card] = tab.bounding_boxes(css(".frame, canvas, .stage > .note"))
     else panic("the stage has a frame, a canvas and a card")
-  scale = canvas.width / scene_width
+  scale = scale_of(canvas)
   points.filter(((x, y)) => {
     spot = (canvas.x + x * scale, canvas.y + y * scale)
     not holds(frame, spot) or not holds(screen.box(), spot) or holds(card, spot)
