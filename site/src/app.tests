@@ -62,28 +62,6 @@ test "the round waits while its tab is hidden" {
   expect text_of(tab, "[role=timer]") == "29 s left"
 }
 
-test "on a phone, the road and the controls show together, and nothing spills sideways" {
-  tab = open_game()
-  (width, height) = each((390, 700), (844, 390))
-  tab.resize(width, height)
-  watch(tab, 3s)
-  (picture, button) = (tab.bounding_box(css("canvas")), tab.bounding_box("Go!"))
-  expect picture.y >= 0.0 and button.y + button.height / 2.0 <= F64(height)
-  tab.tap("Go!")
-  expect tab.is_visible("Where's the pink van now?")
-  finish(tab)
-  expect tab.is_visible("Not a feather ruffled") and not tab.overflows_horizontally(css("html"))
-}
-
-test "the keys still work after the call is made with the mouse" {
-  tab = open_game()
-  watch(tab, 3s)
-  tab.click("Go!")
-  tab.press("right")
-  tab.press("space")
-  expect tab.is_visible("Come along, everyone")
-}
-
 test "poking at a finished round at random breaks nothing" {
   set_time_limit(120s)
   tab = open_game()

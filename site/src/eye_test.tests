@@ -5,7 +5,7 @@ import ./steps/taking_eye_test { looks, remember_looks, start_test, take_looks, 
 
 with test_tabs
 
-test "a test is carried on after a round and a reload, and leaves the roads' journal alone" {
+test "an eye test is carried on after a round and a reload, and leaves the roads' journal alone" {
   set_time_limit(240s)
   guesses = List.filled(5, `{"build":"small","time_hidden":2000,"error":6000}`)
     + List.filled(5, `{"build":"large","time_hidden":4000,"error":-2000}`)
@@ -37,7 +37,7 @@ test "a test is carried on after a round and a reload, and leaves the roads' jou
   expect tab.count(css(".roads-chart .dot")) == 10
 }
 
-test "starting afresh forgets the tests, once the player has said yes" {
+test "starting afresh forgets the eye tests, once the player has said yes" {
   set_time_limit(240s)
   tab = open_game()
   remember_looks(tab, 24, look => look.distance + 6000)
@@ -60,7 +60,7 @@ test "starting afresh forgets the tests, once the player has said yes" {
   expect tab.is_focused("Start")
 }
 
-test "choosing the test ends a round, and it's offered beside the roads' chart too" {
+test "choosing the eye test ends a round, and it's offered beside the roads' chart too" {
   tab = open_game()
   call_at(tab, 3500ms)
   move_marker(tab, 26_000)
@@ -104,7 +104,7 @@ test "two tabs on one look give it one answer, and then both go on to the next" 
   expect first.stored(:local, "eye_test")?.contains(`"answers":[20000]`) == true
 }
 
-test "a test goes on when nothing can be saved" {
+test "an eye test goes on when nothing can be saved" {
   tab = open_game()
   tab.set_storage_full(true)
   tab.click("Eye test")
@@ -113,7 +113,7 @@ test "a test goes on when nothing can be saved" {
   expect text_of(tab, ".prompt h2") == "Look 3 of 24"
 }
 
-test "a saved test that makes no sense is set aside, and the stars aren't" {
+test "a saved eye test that makes no sense is set aside, and the stars aren't" {
   tab = open_game()
   tab.store(:local, "journal", `{"stars":{"dawn":2}}`)
   tab.store(:local, "eye_test", `{"looks":[],"answers":[1]}`)

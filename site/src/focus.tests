@@ -119,3 +119,12 @@ test "Enter presses the button that's been tabbed to, even after a click on some
   tab.press("enter")
   expect not is_pressed(tab, "Sound") and tab.is_visible("Start")
 }
+
+test "the keys still work after the call is made with the mouse" {
+  tab = open_game()
+  watch(tab, 3s)
+  tab.click("Go!")
+  tab.press("right")
+  tab.press("space")
+  expect tab.is_visible("Come along, everyone")
+}

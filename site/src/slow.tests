@@ -1,9 +1,17 @@
 // Every `wait` here is in real time. Every figure from the page is in the road's, as are the times
 // that the shared steps take.
-import test_tabs { BrowserTab, css, wait }
+import random
+import test_tabs { BrowserTab, TestColor, css, wait }
+import ./rules/level { Level }
+import ./rules/play { Play }
+import ./rules/traffic { make_round }
+import ./scene/camera { height_at, project, road_width }
+import ./steps/pixels { color_at, scale_of, shows_van }
 import ./steps/playing {
-  call_at, cross_at, cross_late_and_guess, finish, is_pressed, open_game, skip_questions, text_of,
+  call_at, cross_at, cross_late_and_guess, finish, is_pressed, open_game, open_road, skip_questions,
+  text_of, watch,
 }
+import ./steps/screens { screens_for }
 import ./steps/taking_eye_test { remember_looks }
 
 with test_tabs
@@ -33,7 +41,7 @@ test "Slow is off at first, and shows that it's on by its icon and to a screen r
   expect not is_pressed(tab, "Slow") and icon_shape(tab) == empty_box
 }
 
-test "S presses it once, even if it's held, and Ctrl S is left to the browser" {
+test "S presses Slow once, even if it's held, and Ctrl S is left to the browser" {
   tab = open_game()
   tab.press("ctrl+s")
   expect not is_pressed(tab, "Slow")
@@ -76,7 +84,7 @@ test "a call at 16 s with Slow on is a call at 8 s with it off" {
   expect text_of(tab, ".call") == "Your call, 3.5 s" and tab.is_visible("Dawn, 2 stars")
 }
 
-test "a bad call and its guesses count as usual" {
+test "with Slow on, a bad call and its guesses count as usual" {
   tab = open_slow_game()
   cross_late_and_guess(tab, stretch: 2)
   expect text_of(tab, ".report [role=status]")
@@ -106,7 +114,7 @@ test "the welcome, the report, the diagram and what's saved are the same at eith
   expect seen[0] == seen[1]
 }
 
-test "the countdown takes a minute, and Try again then waits for 1.5 real seconds" {
+test "with Slow on, the countdown takes a minute, and Try again then waits for 1.5 real seconds" {
   set_time_limit(120s)
   tab = open_slow_game()
   tab.click("Start")
@@ -124,7 +132,7 @@ test "the countdown takes a minute, and Try again then waits for 1.5 real second
   expect tab.is_visible("Watch the road…")
 }
 
-test "at 60 frames a second, the road is still at just half pace" {
+test "with Slow on, the road is at just half pace even at 60 frames a second" {
   set_time_limit(120s)
   tab = open_slow_game()
   tab.set_frame_rate(60)
@@ -134,6 +142,38 @@ test "at 60 frames a second, the road is still at just half pace" {
   expect tab.is_disabled("Go!")
   wait(100ms)
   expect tab.is_enabled("Go!")
+}
+
+test "with Slow on, the van is painted at half its pace, even once Slow has been pressed again" {
+  tab = open_game()
+  tab.click("Slow")
+  tab.click("Start")
+  wait(9s)
+  expect shows_van(tab, 54.5) and not shows_van(tab, 42.0)
+  tab.press("s")
+  wait(500ms)
+  expect shows_van(tab, 52.5)
+  wait(13_500ms)
+  expect shows_van(tab, -1.5)
+}
+
+// The colors along the far lane's approach, where a bus is, this long after Slow was or wasn't
+// pressed.
+fn approach_before_start(is_slow: Bool, time: Duration) -> List<TestColor> {
+  tab = open_game()
+  tab.store(:local, "slow", "{is_slow}")
+  wait(time)
+  colors = List.filled_by(12, step => color_at(tab, project(56.0 + 2.0 * F64(step), 4.5, up: 2)))
+  tab.store(:local, "slow", none)
+  tab.close()
+  colors
+}
+
+test "Slow slows the vehicles that drive by before Start" {
+  set_time_limit(120s)
+  slowed = approach_before_start(true, 1s)
+  expect slowed == approach_before_start(false, 500ms)
+  expect slowed != approach_before_start(false, 1s)
 }
 
 fn replay_time(tab: BrowserTab) -> Text? { tab.attribute("Wind the replay", "aria-valuetext") }
@@ -225,7 +265,7 @@ test "Slow that's pressed in mid-round, in this tab or another, waits for the ne
   expect_go_after(tab, 9s)
 }
 
-test "a second press takes the change back" {
+test "a second press of Slow in mid-round takes the change back" {
   tab = open_game()
   tab.click("Start")
   wait(8s)
@@ -259,7 +299,7 @@ test "turning Slow off in mid-round doesn't spoil a good call, and its replay is
 }
 
 // The test browser skips transitions, so this reads the class that sets the pan's pace.
-test "the crossing and the pan keep the round's pace" {
+test "the crossing and a phone's pan keep the pace that the round began with" {
   set_time_limit(120s)
   (is_slow, stretch) = each((false, 1), (true, 2))
   tab = if is_slow { open_slow_game() } else { open_game() }
@@ -283,4 +323,89 @@ test "choosing a road ends the wait for a change of pace, and its round is slow"
   expect waiting_change(tab) == ""
   tab.press("space")
   expect_go_after(tab, 9s)
+}
+
+// All that can be pressed in a round, without calling, answering or leaving it.
+type Press = s_key | slow_button | other_tab | sound_button | arrow_key | words
+
+fn press(tab: BrowserTab, choice: Press) {
+  match choice {
+    :s_key => tab.press("s")
+    :slow_button => tab.click("Slow")
+    :other_tab => tab.store(:local, "slow", "{not is_pressed(tab, "Slow")}")
+    :sound_button => tab.click("Sound")
+    :arrow_key => tab.press("left")
+    :words => tab.click(css(".prompt h2"))
+  }
+}
+
+fn expect_to_show(tab: BrowserTab, play: Play) {
+  tally = play.roll_call()
+  timer = if play.can_call() { " | {play.seconds_left()} s left" } else { "" }
+  due = "{tally.waiting} waiting · {tally.on_road} on the road · {tally.across} across{timer}"
+  expect (play.now, text_of(tab, ".roll-call p, [role=timer]")) == (play.now, due)
+}
+
+// This presses things at random, and holds the page to a stopwatch.
+test "whatever is pressed, a round keeps the pace that it began with until its report" {
+  set_time_limit(240s)
+  seed = each(0..3)
+  var rng = random.new(seed)
+  tab = open_game()
+  for round, button in ["Start", "Try again"] {
+    began_slow = (seed + round) % 2 == 1
+    if is_pressed(tab, "Slow") != began_slow { tab.click("Slow") }
+    tab.click(button)
+    var play = Play(:dawn, make_round(:dawn, 1))
+    play.start()
+    call = 500 * rng.below(6)
+    while play.phase != :over {
+      press(tab, Press.all[rng.below(Press.all.size)])
+      wait(500ms)
+      play.advance(if began_slow { 250 } else { 500 })
+      expect_to_show(tab, play)
+      if play.phase == :guessing {
+        tab.click("No idea")
+        play.answer(none)
+      } else if play.can_call() and play.now == call {
+        tab.click("Go!")
+        play.call()
+      }
+    }
+
+    expect tab.is_visible("Try again")
+  }
+}
+
+test "on every screen, a change of pace that's waiting shows, and moves and covers nothing" {
+  set_time_limit(240s)
+  level = each(Level.dawn, Level.teatime, Level.night)
+  tab = open_road(level)
+  tab.click("Slow")
+  watch(tab, 5500ms)
+  parts = css("header button, canvas, .prompt button")
+  for screen in screens_for(level) {
+    tab.resize(screen.width, screen.height)
+    before = tab.bounding_boxes(parts)
+    tab.press("s")
+    expect (screen, tab.bounding_boxes(parts)) == (screen, before)
+    (notice, canvas) = (tab.bounding_box(css(".waiting-change")), tab.bounding_box(css("canvas")))
+    expect (screen, screen.shows(notice)) == (screen, true)
+
+    // The road climbs to the left, so that corner is the nearest to the roof of a far truck.
+    scale = scale_of(canvas)
+    roof = height_at((notice.x - canvas.x) / scale, road_width(level.far_lane), up: 3.1)
+    expect (screen, notice.y + notice.height < canvas.y + roof * scale) == (screen, true)
+    tab.press("s")
+  }
+}
+
+test "a tap on the picture makes the call, even where it says that a change is waiting" {
+  tab = open_game()
+  watch(tab, 3s)
+  tab.press("s")
+  (notice, canvas) = (tab.bounding_box(css(".waiting-change")), tab.bounding_box(css("canvas")))
+  tab.point_at(css("canvas"), notice.x - canvas.x + 20.0, notice.y - canvas.y + 8.0)
+  tab.pointer_down()
+  expect tab.is_visible("Where's the pink van now?")
 }

@@ -30,7 +30,7 @@ test "a habit about speed shows in speed alone, and misses don't cancel" (seed: 
   expect average_miss(placings) == 2000
 }
 
-test "it takes nine pairs in twelve, either way, and just 1 m doesn't count" (seed: Int) {
+test "a yes or a no takes nine pairs in twelve, and just 1 m doesn't count" (seed: Int) {
   (side, leaning, expected) = each(
     (1, 9, firm(:farther, 9, 1750)),
     (1, 8, firm(:no_pattern, 8, 1666)),

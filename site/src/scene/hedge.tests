@@ -72,6 +72,14 @@ test "the picture doesn't show where hidden vehicles are until the last guess is
   for index in 0..hidden.size { expect one[3][index] != other[3][index] }
 }
 
+test "the hedge of a two-lane road is tall enough to hide a truck in the far lane" {
+  tab = open_game()
+  for distance in 15..=45 by 5 {
+    color = color_at(tab, project(F64(distance), 5.6, up: 3.1))
+    expect color.r < 140 and color.g > color.r + 20
+  }
+}
+
 // The field behind is green too, so a point is known to be hedge by its changing as that thins.
 test "the hedge of a four-lane road is tall enough to hide a truck in the far lane" {
   set_time_limit(120s)

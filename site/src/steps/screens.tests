@@ -3,9 +3,10 @@ import test_tabs { BoundingBox, BrowserTab, css }
 import ../rules/level { Level }
 import ../rules/play { Play }
 import ../rules/traffic { make_round }
-import ../scene/camera { Point, height_at, project, road_width }
+import ../scene/camera { Point, height_at, project, road_width, to_meters }
 import ../scene/family { everyone, pose_of }
 import ./pixels { scale_of }
+import ./playing { open_game }
 
 pub data Screen { width: Int, height: Int }
 
@@ -59,7 +60,20 @@ pub fn landmarks(level: Level, time: Size) -> List<Point> {
   points
 }
 
+// The approach, the waiting brood, and the hedge from its top to its foot.
+pub fn question_landmarks(level: Level, time: Size) -> List<Point> {
+  var points = landmarks(level, time)
+  for distance in [6.5, 15.0, 20.0, 25.0, 30.0, 40.0, to_meters(level.hedge_reach)] {
+    x = project(distance, 1.5).0
+    top = height_at(x, road_width(level.far_lane), up: 3.1)
+    points.extend([(x, top), (x, height_at(x, -1.8))])
+  }
+
+  points
+}
+
 pub const round_buttons: List<Str> = ["Go!", "Slow", "Sound"]
+pub const answer_buttons: List<Str> = ["Your guess", "It's there", "No idea"]
 
 // What's wrong with the way that the page is laid out, if anything.
 pub fn layout_fault(
@@ -108,4 +122,15 @@ pub fn faults_on(
   }
 
   faults
+}
+
+// A phone has a touch screen.
+pub fn open_on_phone(screen: Screen) -> BrowserTab {
+  tab = open_game(has_touch: true)
+  tab.resize(screen.width, screen.height)
+  tab
+}
+
+pub fn shows_headline(tab: BrowserTab, screen: Screen) -> Bool {
+  [".report h2", ".report [role=status]"].all(part => screen.shows(tab.bounding_box(css(part))))
 }

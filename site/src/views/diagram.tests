@@ -103,7 +103,7 @@ fn meters_spanned(tab: BrowserTab, lane: Lane, mark: Str) -> (F64, F64) {
   (((zero - box.y - box.height) * scale).round_to(1), ((zero - box.y) * scale).round_to(1))
 }
 
-test "a line joins each dot to the truth, and a bar marks that end" {
+test "a line on the diagram joins each guess to the truth, and a bar marks that end" {
   set_time_limit(120s)
   (width, height) = each((1280, 800), (390, 700))
   tab = open_game()
@@ -115,7 +115,7 @@ test "a line joins each dot to the truth, and a bar marks that end" {
   expect extents(tab, ".miss") == [(5.0, 5.0), (5.0, 5.0)]
 }
 
-test "5 m is longer than a dot is wide in each of four lanes, and no line crosses a label" {
+test "each of the diagram's lanes can show a miss of 5 m, and no line crosses an opening's label" {
   set_time_limit(120s)
   (level, width) = each((Level.dawn, 1280), (Level.dawn, 320), (Level.night, 390))
   tab = open_road(level)
@@ -131,12 +131,4 @@ test "5 m is longer than a dot is wide in each of four lanes, and no line crosse
     expect labels.size >= 4
       and labels.all(label => lines.all(line => label.y + label.height <= line.y))
   }
-}
-
-test "four tall lanes don't come between the picture and the slider that winds it" {
-  tab = open_road(:night)
-  tab.resize(1280, 800)
-  cross_at(tab, 5s)
-  slider = tab.bounding_box("Wind the replay")
-  expect slider.y + slider.height - tab.bounding_box(css("canvas")).y < 700.0
 }

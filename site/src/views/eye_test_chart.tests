@@ -50,7 +50,7 @@ test "every guess is charted against the truth, in its group's own shape" {
   expect tab.count(css(".point")) == 18 and not tab.overflows_horizontally(css("html"))
 }
 
-test "each group has its average error, unless it has no guesses" {
+test "each group in the eye test's chart has its average error, unless it has no guesses" {
   tab = show_result(look => guess(look))
   expect tab.texts(css("dt, dd")) == [
     "Small and slow", "On average, 8.0 m too far.",

@@ -25,7 +25,7 @@ fn van_among(tab: BrowserTab, noses: [F64]) -> List<F64> {
   noses.filter(nose => shows_van(tab, nose))
 }
 
-test "the vehicle drives in at its speed, and its marker starts at 8 m or at 37 m" {
+test "a look's vehicle drives in at its speed, and its marker starts at 8 m or at 37 m" {
   set_time_limit(120s)
   (look, noses) =
     each((van, [71.0, 64.0]), (Look { ..van, pace: :fast, start: 37_000 }, [63.0, 52.0]))
@@ -71,7 +71,7 @@ fn all_that_shows(look: Look) -> List<(Text, List<TestColor>)> {
   shown
 }
 
-test "nothing shows where a hidden vehicle is, or was" {
+test "nothing in the eye test shows where a hidden vehicle is, or was" {
   set_time_limit(120s)
   near = all_that_shows(Look { ..van, distance: 12_000 })
   expect near == all_that_shows(Look { ..van, distance: 30_000 })

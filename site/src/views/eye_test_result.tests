@@ -34,7 +34,7 @@ test "putting all 24 vehicles at 20 m shows no bias" {
   expect not tab.screen().contains("Last time")
 }
 
-test "one test finds a habit about size, and the next a habit about speed" {
+test "one eye test finds a habit about size, and the next a habit about speed" {
   set_time_limit(240s)
   tab = start_test()
   take_looks(tab, 0, 24, look => small_too_far(look))

@@ -1,4 +1,4 @@
-import test_tabs { css, wait }
+import test_tabs { wait }
 import ../steps/playing { cross_at, open_game, text_of }
 
 with test_tabs
@@ -25,23 +25,4 @@ test "watching a missed opening leaves the result alone, and ends with the round
   tab.click("Try again")
   expect text_of(tab, ".caption") == ""
   expect text_of(tab, ".roll-call p") == "6 waiting · 0 on the road · 0 across"
-}
-
-test "the one slider moves to suit the window, and keeps the replay where it was wound to" {
-  set_time_limit(120s)
-  tab = open_game()
-  tab.resize(1280, 800)
-  cross_at(tab, 3500ms)
-  tab.type("Wind the replay", "5500")
-  for (width, height, home) in [
-    (1199, 800, ".frame"), (1200, 600, ".plot"), (1200, 599, ".frame"),
-  ] {
-    tab.resize(width, height)
-    wait(250ms)
-    expect tab.count(css("[type=range]")) == 1 and tab.count(css("{home} [type=range]")) == 1
-    (slider, picture) = (tab.bounding_box("Wind the replay"), tab.bounding_box(css("canvas")))
-    expect slider.y >= picture.y + picture.height
-    expect tab.attribute("Wind the replay", "aria-valuetext") == "5.5 s"
-    expect text_of(tab, ".roll-call p") == "0 waiting · 4 on the road · 2 across"
-  }
 }

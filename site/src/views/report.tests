@@ -12,7 +12,7 @@ test "the report names the vehicle that the mother held the brood back for" {
     == "The mother held the brood back for the {name}, which was too near to stop."
 }
 
-test "it says nothing of holding back after a good call, or if the driver could stop" {
+test "the report says nothing of holding back after a good call, or if the driver could stop" {
   tab = open_road(:dawn)
   cross_at(tab, each(3s, 5s))
   expect not text_of(tab, ".report").contains("held")

@@ -85,7 +85,7 @@ test "an answer is only an early sign from five guesses of each sort until there
   }
 }
 
-test "every answer can be an early sign, and fits on a small phone" {
+test "each of the roads' answers can be an early sign, and fits on a small phone" {
   tab = open_game()
   tab.resize(320, 568)
   cross_at(tab, 3s)
