@@ -18,6 +18,13 @@ const server = http.createServer((request, response) => {
 });
 await once(server.listen(0, "127.0.0.1"), "listening");
 
+// Chromium refuses to start as root with its sandbox on, and a container runs this as root. It loads
+// only this project's page, from the loopback address, in a profile that's thrown away.
+console.error(
+  "Chromium's sandbox is off, since it can't start as root, as in a container. " +
+    "It loads only this project's page.",
+);
+
 const profile = fs.mkdtempSync(path.join(os.tmpdir(), "ducklings-"));
 const chromium = spawn(
   process.env.CHROME_PATH ?? process.env.CHROME ?? "chromium",
