@@ -95,3 +95,22 @@ test "no way of calling leaves the round for a second after time runs out, and t
   tab.press("space")
   expect tab.is_visible("Watch the road…")
 }
+
+test "the README's example gives its report, and two stars anywhere in its second" {
+  (time, into) = each((3500ms, "1.1 s"), (3s, "0.6 s"), (3950ms, "1.5 s"))
+  tab = open_game()
+  tab.set_frame_rate(20)
+  wait(250ms)
+  watch(tab, time)
+  expect text_of(tab, "[role=timer]") == "27 s left"
+  tab.press("space")
+  expect text_of(tab, ".prompt h2") == "Where's the pink van now?"
+  tab.press("escape")
+  expect text_of(tab, ".prompt h2") == "Come along, everyone"
+  tab.set_frame_rate(4)
+  finish(tab)
+  expect text_of(tab, ".report h2, .report [role=status]")
+    == "Not a feather ruffled | You set off {into} into an opening of 2.2 s."
+  expect text_of(tab, ".stars .earned span")
+    == "A clean crossing | In the middle half of an opening"
+}
