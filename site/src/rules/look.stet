@@ -16,10 +16,8 @@ pub const look_count = 24
 pub const waiting_brood = Play(test_road, empty_road())
 
 fn empty_road() -> Round {
-  Round(test_road.far_lane, Brood { delays: [0, 0, 0, 0, 0, 0, 0] }, [], Span {
-    from: 0,
-    to: time_limit,
-  })
+  brood = Brood { delays: [0, 0, 0, 0, 0, 0, 0] }
+  Round(test_road.far_lane, brood, [], Span { from: 0, to: time_limit })
 }
 
 // Every vehicle's nose can be put anywhere that the hedge hides a bus. If short ones could go
